@@ -1,0 +1,7 @@
+#!/bin/sh
+# Runs the built program, $PROGRAM, in an empty folder.
+set -e
+
+"$PROGRAM" --help | grep -q usage
+"$PROGRAM" --seed 7 > first
+"$PROGRAM" --seed 7 | cmp - first
