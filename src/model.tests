@@ -1,0 +1,81 @@
+// A slow, plain model of a race, for tests. It watches the riders tick by tick, and calls nothing
+// of the program's.
+import ./report { Report }
+
+// Speeds differ by 6 at most, and 1 to 6 all divide 60, so lines only ever cross on a tick.
+pub const ticks_per_leg = 60
+
+// Returns the rider's position in sixtieths of a kilometre.
+pub fn position(ride: [Int], tick: Int) -> Int {
+  leg = min(tick / 60, ride.size - 2)
+  ride[leg] * 60 + (ride[leg + 1] - ride[leg]) * (tick - leg * 60)
+}
+
+fn pace(ride: [Int], tick: Int) -> Int { position(ride, tick + 1) - position(ride, tick) }
+
+fn lead(ride: [Int], other: [Int], tick: Int) -> Int {
+  position(ride, tick) - position(other, tick)
+}
+
+// Returns the ticks at which `ride` goes from behind `other` straight to being ahead.
+pub fn overtakings(ride: [Int], other: [Int]) -> List<Int> {
+  var ticks = List<Int>()
+  for tick in 1..(ride.size - 1) * 60 {
+    if lead(ride, other, tick - 1) < 0 and lead(ride, other, tick + 1) > 0 { ticks.push(tick) }
+  }
+
+  ticks
+}
+
+pub fn is_true(report: Report, race: [List<Int>]) -> Bool {
+  end = (race[0].size - 1) * 60
+  match report {
+    :solo(rider, deed) => {
+      ride = race[rider]
+      match deed {
+        :reached(mark, km) => mark * 60 <= end and position(ride, mark * 60) == km * 60
+        :waited(span) => span.to * 60 <= end
+          and every tick in span.from * 60..span.to * 60 { pace(ride, tick) == 0 }
+        :waited_at(km, legs) => {
+          var ticks_there = 0
+          for tick in 0..=end {
+            if position(ride, tick) == km * 60 { ticks_there += 1 }
+          }
+
+          ticks_there > legs * 60
+        }
+        :kept_pace(span) => span.to * 60 <= end
+          and pace(ride, span.from * 60) > 0
+          and every tick in span.from * 60 + 1..span.to * 60 {
+            pace(ride, tick) == pace(ride, tick - 1)
+          }
+        :sped_up(mark) => 0 < mark * 60 < end and pace(ride, mark * 60) > pace(ride, mark * 60 - 1)
+        :slowed(mark) => 0 < mark * 60 < end and pace(ride, mark * 60) < pace(ride, mark * 60 - 1)
+      }
+    }
+    :pair(first, second, meeting) => {
+      ride = race[first]
+      other = race[second]
+      match meeting {
+        :led(mark, km) => mark * 60 <= end and lead(ride, other, mark * 60) == km * 60
+        :overtook_on(mark) => overtakings(ride, other).has(mark * 60)
+        :overtook_during(leg) => overtakings(ride, other).any(t => leg * 60 < t < leg * 60 + 60)
+        :overtook_halfway(leg) => overtakings(ride, other).has(leg * 60 + 30)
+        :overtook_at(km) => overtakings(ride, other).any(tick => position(ride, tick) == km * 60)
+        :joined(span) => span.to * 60 <= end
+          and (span.from == 0 or lead(ride, other, span.from * 60 - 1) < 0)
+          and every tick in span.from * 60..span.to * 60 + 1 { lead(ride, other, tick) == 0 }
+      }
+    }
+  }
+}
+
+pub fn all_rides(legs: Int, speeds: [Int]) -> List<List<Int>> {
+  if legs == 0 { return [[0]] }
+  var rides = List<List<Int>>()
+  for start in all_rides(legs - 1, speeds) {
+    for speed in speeds { rides.push(start + [start[legs - 1] + speed]) }
+  }
+
+  rides
+}
