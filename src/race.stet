@@ -32,3 +32,17 @@ pub fn winner(race: [Ride]) -> Int? {
 
 expect winner([[0, 5, 5], [0, 2, 7]]) == 1
 expect winner([[0, 5, 7], [0, 2, 7], [0, 2, 4]]) is none
+
+// Returns the drawing before any leg is drawn, with everyone on the start line.
+pub fn Course.start(self) -> Race { List.filled(@riders, [0]) }
+
+pub fn Course.is_finished(self, ride: [Int]) -> Bool { ride.size > @legs }
+
+// Returns the drawing with one more leg for this rider.
+pub fn with_leg(drawn: [Ride], rider: Int, speed: Speed) -> Race {
+  var longer = copy drawn
+  longer[rider].push(distance(drawn[rider]) + speed)
+  longer
+}
+
+expect with_leg([[0, 2], [0, 5]], 1, 3) == [[0, 2], [0, 5, 8]]
