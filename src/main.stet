@@ -1,20 +1,21 @@
-// bicycle-race --seed N
+// bicycle-race --seed N [--level LEVEL]
 import cli
 import random
-import ./invent
-import ./race { Course }
+import ./maker { Level }
 
-// Invents a bicycle race.
+// Makes a puzzle about a bicycle race.
 data Options {
-  seed: u32,  // the same number gives the same race
+  level: Level = :medium,  // how hard the puzzle is
+  seed: u32,               // the same number and level give the same puzzle
 }
 
-Options is cli.Cli { seed as "-s --seed N" }
+Options is cli.Cli { level as "-l --level", seed as "-s --seed N" }
 
 fn main() -> u8 {
   options = cli.read<Options>("bicycle-race") catch e { return cli.report(e) }
   var rng = random.new(options.seed)
-  course = Course { riders: 3, legs: 6, speeds: invent.invent_speeds(edit rng, 2) }
-  for ride in invent.invent_race(edit rng, course) { Console.print("{ride}") }
+  puzzle = maker.make(edit rng, options.level).puzzle
+  Console.print("{puzzle.course.speeds} {puzzle.answer}")
+  for said in puzzle.reports { Console.print("{said}") }
   0
 }

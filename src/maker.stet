@@ -1,0 +1,89 @@
+// Makes a puzzle: invents a race, and selects the facts that give it away.
+import random { Rng }
+import ./facts { Fact, facts_of }
+import ./invent { invent_race, invent_speeds }
+import ./pupil { can_solve }
+import ./puzzle { Puzzle }
+import ./race { Course, Ride }
+import ./report { Topic }
+
+// `foresight` is how many legs a pupil may have to think ahead.
+pub table Level | riders: Size | legs: Size | riding_speeds: Size | foresight: Size {
+  easy          | 2            | 4          | 2                   | 1
+  medium        | 3            | 5          | 2                   | 1
+  hard          | 3            | 6          | 3                   | 2
+}
+
+// `facts` has the puzzle's reports, in the same order, with their places on the graph.
+pub data Made { puzzle: Puzzle, facts: List<Fact> }
+
+// The puzzle with the fewest reports is chosen from this many.
+const drafts_per_puzzle = 6
+
+// Every puzzle tells of who passed whom, who waited and how far apart they were.
+const required_topics: List<Topic> = [:overtaking, :wait, :gap]
+
+// Facts with a low cost tend to be selected first. Bare distances are the dullest to read.
+table cost(topic: Topic) -> F64 {
+  :overtaking => 0.3
+  :company    => 0.3
+  :wait       => 0.5
+  :pace       => 1.0
+  :gap        => 1.6
+  :distance   => 2.2
+}
+
+pub fn make(edit rng: Rng, level: Level) -> Made {
+  speeds = invent_speeds(edit rng, level.riding_speeds)
+  course = Course { riders: level.riders, legs: level.legs, speeds }
+  var drafts = List<List<Fact>>()
+  while drafts.size < drafts_per_puzzle {
+    rides = invent_race(edit rng, course)
+    draft = select(course, candidates(edit rng, rides), level.foresight)
+    if required_topics.all(topic => draft.any(fact => fact.report.topic() == topic)) {
+      drafts.push(draft)
+    }
+  }
+
+  shortest = drafts.min_by(draft => draft.size) else panic("there's at least one draft")
+  facts =
+    shortest.sorted_by(fact => (fact.points[0].minute, fact.points[fact.points.size - 1].minute))
+  puzzle = Puzzle.of(course, facts.map(fact => fact.report))
+    else panic("a puzzle that a pupil can solve has one answer")
+  Made { puzzle, facts }
+}
+
+// Returns the race's facts in the order to try them, with only one way to tell each event.
+fn candidates(edit rng: Rng, rides: [Ride]) -> List<Fact> {
+  var ranked = List<(F64, Fact)>()
+  for fact in facts_of(rides) { ranked.push((rng.float() * cost(fact.report.topic()), fact)) }
+  ranked.sort_by(((rank, _)) => rank)
+
+  var distinct = List<Fact>()
+  for (_, fact) in ranked {
+    is_repeat = distinct.any(earlier => {
+      earlier.report.topic() == fact.report.topic() and earlier.points == fact.points
+    })
+
+    if not is_repeat or fact.report.topic() == :distance { distinct.push(fact) }
+  }
+
+  distinct
+}
+
+// Adds facts until a pupil can draw the whole race, and then drops those that weren't needed. The
+// distances alone are enough, so the candidates don't run out.
+fn select(course: Course, candidates: [Fact], foresight: Size) -> List<Fact> {
+  var chosen = List<Fact>()
+  while not is_enough(course, chosen, foresight) { chosen.push(candidates[chosen.size]) }
+  for index in reverse 0..chosen.size {
+    fact = chosen.remove(index)
+    if not is_enough(course, chosen, foresight) { chosen.insert(index, fact) }
+  }
+
+  chosen
+}
+
+fn is_enough(course: Course, facts: [Fact], foresight: Size) -> Bool {
+  can_solve(course, facts.map(fact => fact.report), foresight)
+}
