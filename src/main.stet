@@ -1,6 +1,7 @@
 // bicycle-race --seed N [--level LEVEL]
 import cli
 import random
+import ./commentary { commentate }
 import ./maker { Level }
 
 // Makes a puzzle about a bicycle race.
@@ -15,7 +16,6 @@ fn main() -> u8 {
   options = cli.read<Options>("bicycle-race") catch e { return cli.report(e) }
   var rng = random.new(options.seed)
   puzzle = maker.make(edit rng, options.level).puzzle
-  Console.print("{puzzle.course.speeds} {puzzle.answer}")
-  for said in puzzle.reports { Console.print("{said}") }
+  Console.print(commentate(edit rng, puzzle).page(puzzle.course).trim_end())
   0
 }
