@@ -87,15 +87,19 @@ pub fn Commentary.task(self, course: Course) -> Text {
   "{riders} raced to see who could get furthest in {minute_of(course.legs)} minutes. Draw each rider's line."
 }
 
-pub fn speed_label(speed: Speed) -> Text {
+fn speed_label(speed: Speed) -> Text {
   if speed == 0 { "stopped" } else { "{speed} km in {leg_minutes} minutes" }
+}
+
+pub fn speeds_rule(course: Course) -> Text {
+  "The only speeds are: {course.speeds.map(speed => speed_label(speed)).join(", ")}."
 }
 
 // Returns the whole puzzle as plain text, for a pupil who has squared paper.
 pub fn Commentary.page(self, course: Course) -> Text {
   var page = "{@task(course)}\n\n"
   for rule in rules { page.add("{rule}\n") }
-  page.add("The only speeds are: {course.speeds.map(speed => speed_label(speed)).join(", ")}.\n\n")
+  page.add("{speeds_rule(course)}\n\n")
   for index, line in @lines { page.add("{"{index + 1}".pad_start(2)}. {line}\n") }
   page
 }

@@ -1,21 +1,46 @@
-// bicycle-race --seed N [--level LEVEL]
+// bicycle-race [--level LEVEL] [--seed N] [--out FOLDER]
+//
+// Makes a puzzle, saves its sheet as SVG, and prints it as text.
 import cli
+import io
 import random
 import ./commentary { commentate }
+import ./grid { Grid }
 import ./maker { Level }
+import ./sheet { draw_sheet }
 
-// Makes a puzzle about a bicycle race.
+// Makes a puzzle in which a race reporter's words determine each cyclist's graph.
 data Options {
   level: Level = :medium,  // how hard the puzzle is
-  seed: u32,               // the same number and level give the same puzzle
+  seed: u64?,              // the puzzle's number, which is random if it's left out
+  out: cli.File?,          // where to save the pictures, if not in this folder
 }
 
-Options is cli.Cli { level as "-l --level", seed as "-s --seed N" }
+Options is cli.Cli {
+  level as "-l --level", seed as "-s --seed N", out as "-o --out FOLDER"
+}
+
+// A random seed is short enough to copy from a printed sheet.
+const random_seeds = 1_000_000
+
+fn run(level: Level, seed: u64, folder: Path) {
+  var rng = random.new(seed)
+  made = maker.make(edit rng, level)
+  told = commentate(edit rng, made.puzzle)
+  grid = Grid.for_race(made.puzzle.course, made.puzzle.answer)
+  name = "Puzzle {seed} ({level.name})"
+
+  stem = "race-{level.name}-{seed}"
+  io.make_folders(folder)
+  io.save("{folder}/{stem}-sheet.svg", draw_sheet(grid, told, name))
+  io.write_stdout("{name}\n\n{told.page(grid.course)}")
+  io.print_error("Saved {stem}-sheet.svg")
+}
 
 fn main() -> u8 {
   options = cli.read<Options>("bicycle-race") catch e { return cli.report(e) }
-  var rng = random.new(options.seed)
-  puzzle = maker.make(edit rng, options.level).puzzle
-  Console.print(commentate(edit rng, puzzle).page(puzzle.course).trim_end())
+  seed = options.seed else u64(Random.below(random_seeds))
+  folder: Path = if options.out is some(out) { out.path() } else { "." }
+  run(options.level, seed, folder) catch e { return io.report(1, "bicycle-race: {e}") }
   0
 }

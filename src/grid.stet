@@ -1,0 +1,99 @@
+// The distance-and-time grid. It's in the same place on the sheet and the key, so that a teacher
+// can lay one over the other.
+import markup
+import ./facts { Point }
+import ./race { Course, Ride, distance, leg_minutes, minute_of }
+
+// A place on the page, in pixels from its top left corner.
+pub data Spot { x: F64, y: F64 }
+
+pub data Grid { course: Course, top_km: Int } where top_km > 0
+
+pub const left = 84.0
+pub const top = 250.0
+pub const bottom = 720.0
+
+// The grid shares this width with the fan of speeds, which is one leg wide.
+const width_with_fan = 590.0
+const fan_gap = 40.0
+
+const km_per_bold_line = 5
+
+pub fn Grid.for_race(course: Course, rides: [Ride]) -> Grid {
+  furthest = rides.map(ride => distance(ride)).max() else panic("a race has riders")
+  Grid { course, top_km: (furthest + 1).round_up(km_per_bold_line) }
+}
+
+pub fn Grid.spot(self, point: Point) -> Spot {
+  Spot {
+    x: left + width_with_fan * point.minute / F64(minute_of(@course.legs + 1)),
+    y: bottom - (bottom - top) * point.km / F64(@top_km),
+  }
+}
+
+pub fn Grid.at(self, minute: Int, km: Int) -> Spot {
+  @spot(Point { minute: F64(minute), km: F64(km) })
+}
+
+pub fn Grid.right(self) -> F64 { @at(minute_of(@course.legs), 0).x }
+
+pub fn Spot.moved(self, right: F64, down: F64) -> Spot { Spot { x: @x + right, y: @y + down } }
+
+// Rounds a coordinate, to keep the file short.
+pub fn px(value: F64) -> F64 { (value * 100.0).round() / 100.0 }
+
+pub fn line(class: Str, from: Spot, to: Spot) -> Html {
+  "<line class='{class}' x1='{px(from.x)}' y1='{px(from.y)}' x2='{px(to.x)}' y2='{px(to.y)}'/>\n"
+}
+
+pub fn label(class: Str, at: Spot, words: Str) -> Html {
+  "<text class='{class}' x='{px(at.x)}' y='{px(at.y)}'>{words}</text>\n"
+}
+
+pub fn Grid.draw(self) -> Html {
+  end = minute_of(@course.legs)
+  var parts = List<Html>()
+  for km in 0..=@top_km {
+    is_bold = km % km_per_bold_line == 0
+    parts.push(line(if is_bold { "major" } else { "minor" }, @at(0, km), @at(end, km)))
+    parts.push(
+      label(if is_bold { "km bold" } else { "km faint" }, @at(0, km).moved(-8.0, 4.0), "{km}")
+    )
+  }
+
+  // An overtaking may be reported halfway between two marks, so there's a faint line there too.
+  for minute in 0..=end by leg_minutes / 2 {
+    is_mark = minute % leg_minutes == 0
+    foot = @at(minute, 0)
+    parts.push(line(if is_mark { "major" } else { "minor" }, foot, @at(minute, @top_km)))
+    if is_mark {
+      parts.push(line("axis", foot, foot.moved(0.0, 6.0)))
+      parts.push(label("minute bold", foot.moved(0.0, 20.0), "{minute}"))
+    }
+  }
+
+  parts.push(line("axis", @at(0, 0), @at(end, 0)))
+  parts.push(line("axis", @at(0, 0), @at(0, @top_km)))
+  parts.push(label("minute", @at(end / 2, 0).moved(0.0, 40.0), "Time (minutes)"))
+  parts.push(label("", Spot { x: left - 36.0, y: top - 14.0 }, "Distance (km)"))
+  Html.join(parts)
+}
+
+// Draws the slope of each speed beside the grid, at the grid's scale.
+pub fn Grid.draw_fan(self) -> Html {
+  shift = @right() - left + fan_gap
+  origin = @at(0, 0).moved(shift, 0.0)
+  var parts = List<Html>()
+  for speed in @course.speeds {
+    tip = @at(leg_minutes, speed).moved(shift, 0.0)
+    parts.push(line("slope", origin, tip))
+    parts.push(label("small", tip.moved(6.0, 4.0), "{speed} km"))
+  }
+
+  fastest = @course.speeds.max() else panic("a course has speeds")
+  parts.push(label("bold", @at(0, fastest).moved(shift, -20.0), "Slopes to use"))
+  parts.push(
+    label("minute small", @at(leg_minutes / 2, 0).moved(shift, 20.0), "{leg_minutes} minutes")
+  )
+  Html.join(parts)
+}

@@ -1,0 +1,21 @@
+const course = Course { riders: 2, legs: 4, speeds: [0, 2, 5] }
+
+test "the grid reaches past the winner, to a bold line" {
+  expect Grid.for_race(course, [[0, 5, 10, 12, 14], [0, 2, 2, 7, 9]]).top_km == 15
+  expect Grid.for_race(course, [[0, 2, 2, 7, 9], [0, 5, 10, 10, 15]]).top_km == 20
+}
+
+test "time runs to the right, and distance runs up" {
+  grid = Grid { course, top_km: 10 }
+  expect grid.at(0, 0) == Spot { x: 84.0, y: 720.0 }
+  expect grid.at(20, 5) == Spot { x: 320.0, y: 485.0 }
+  expect grid.at(40, 10) == Spot { x: 556.0, y: 250.0 }
+}
+
+test "each slope in the fan is one leg wide, and as high as its speed" {
+  fan = Grid { course, top_km: 10 }.draw_fan().into_text()
+  expect fan.count("<line") == 3
+  for tip_y in [720, 626, 485] {
+    expect fan.contains("x1='596' y1='720' x2='714' y2='{tip_y}'")
+  }
+}
