@@ -35,6 +35,10 @@ pub fn Grid.at(self, minute: Int, km: Int) -> Spot {
   @spot(Point { minute: F64(minute), km: F64(km) })
 }
 
+pub fn Grid.along(self, ride: [Int]) -> List<Spot> {
+  List.filled_by(ride.size, mark => @at(minute_of(mark), ride[mark]))
+}
+
 pub fn Grid.right(self) -> F64 { @at(minute_of(@course.legs), 0).x }
 
 pub fn Spot.moved(self, right: F64, down: F64) -> Spot { Spot { x: @x + right, y: @y + down } }
@@ -44,6 +48,11 @@ pub fn px(value: F64) -> F64 { (value * 100.0).round() / 100.0 }
 
 pub fn line(class: Str, from: Spot, to: Spot) -> Html {
   "<line class='{class}' x1='{px(from.x)}' y1='{px(from.y)}' x2='{px(to.x)}' y2='{px(to.y)}'/>\n"
+}
+
+pub fn polyline(class: Str, spots: [Spot]) -> Html {
+  points = spots.map(spot => "{px(spot.x)},{px(spot.y)}").join(" ")
+  "<polyline class='{class}' points='{points}'/>\n"
 }
 
 pub fn label(class: Str, at: Spot, words: Str) -> Html {

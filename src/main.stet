@@ -1,11 +1,12 @@
 // bicycle-race [--level LEVEL] [--seed N] [--out FOLDER]
 //
-// Makes a puzzle, saves its sheet as SVG, and prints it as text.
+// Makes a puzzle, saves its sheet and its key as SVG, and prints it as text.
 import cli
 import io
 import random
 import ./commentary { commentate }
 import ./grid { Grid }
+import ./key { draw_key }
 import ./maker { Level }
 import ./sheet { draw_sheet }
 
@@ -33,8 +34,9 @@ fn run(level: Level, seed: u64, folder: Path) {
   stem = "race-{level.name}-{seed}"
   io.make_folders(folder)
   io.save("{folder}/{stem}-sheet.svg", draw_sheet(grid, told, name))
+  io.save("{folder}/{stem}-key.svg", draw_key(grid, made, told, name))
   io.write_stdout("{name}\n\n{told.page(grid.course)}")
-  io.print_error("Saved {stem}-sheet.svg")
+  io.print_error("Saved {stem}-sheet.svg and {stem}-key.svg")
 }
 
 fn main() -> u8 {

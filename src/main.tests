@@ -23,7 +23,9 @@ test "a random puzzle can be made again from its number" with scenarios {
     first = run_command("")
     seed = first.stdout.words().get(1) else panic("it has a heading")
     expect run_command("--seed {seed} --out again").stdout == first.stdout
-    expect saved("again/race-medium-{seed}-sheet.svg") == saved("race-medium-{seed}-sheet.svg")
+    for name in ["race-medium-{seed}-sheet.svg", "race-medium-{seed}-key.svg"] {
+      expect saved("again/{name}") == saved(name)
+    }
   })
 }
 
@@ -32,5 +34,13 @@ test "a wrong option exits with 2, and a failed save with 1" with scenarios {
     expect run_command(each("--level fiendish", "--seed=-1", "--seed 1.5", "extra")).exit_code == 2
     failed = run_command("--level easy --out taken")
     expect failed.exit_code == 1 and failed.stdout == "" and failed.stderr.contains("taken")
+  })
+}
+
+test "the key has a line for each rider, and the sheet has none" with scenarios {
+  with_tool(() => {
+    expect run_command("--seed 7").exit_code == 0
+    expect saved("race-medium-7-key.svg").count("<polyline class='ride'") == 3
+    expect not saved("race-medium-7-sheet.svg").contains("<polyline")
   })
 }

@@ -15,4 +15,11 @@ text { font: 14px Arial, Helvetica, "Liberation Sans", sans-serif; fill: #1f2933
 .axis { stroke: #1f2933; stroke-width: 1.5; stroke-linecap: square }
 .slope { stroke: #1f2933; stroke-width: 2; stroke-linecap: round }
 .bicycle { fill: none; stroke: #1f2933; stroke-width: 2; stroke-linecap: round; stroke-linejoin: round }
+.ride { fill: none; stroke-linejoin: round }
+.rider0 .ride { stroke: #4aa3df; stroke-width: 6 }
+.rider1 .ride { stroke: #d9480f; stroke-width: 3.5; stroke-dasharray: 11 6 }
+.rider2 .ride { stroke: #14532d; stroke-width: 3.5; stroke-dasharray: 0.1 6; stroke-linecap: round }
+.rider0 .name { fill: #1667a0 }
+.rider1 .name { fill: #c2410c }
+.rider2 .name { fill: #14532d }
 </style>
