@@ -9,9 +9,9 @@ pub data Spot { x: F64, y: F64 }
 
 pub data Grid { course: Course, top_km: Int } where top_km > 0
 
-pub const left = 84.0
-pub const top = 250.0
-pub const bottom = 720.0
+const left = 84.0
+const top = 250.0
+const bottom = 720.0
 
 // The grid shares this width with the fan of speeds, which is one leg wide.
 const width_with_fan = 590.0
@@ -40,6 +40,11 @@ pub fn Grid.along(self, ride: [Int]) -> List<Spot> {
 }
 
 pub fn Grid.right(self) -> F64 { @at(minute_of(@course.legs), 0).x }
+
+// Whether a circle around this spot is inside the grid.
+pub fn Grid.holds(self, spot: Spot, radius: F64) -> Bool {
+  left + radius <= spot.x <= @right() - radius and top + radius <= spot.y <= bottom - radius
+}
 
 pub fn Spot.moved(self, right: F64, down: F64) -> Spot { Spot { x: @x + right, y: @y + down } }
 

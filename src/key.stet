@@ -1,8 +1,9 @@
-// The teacher's key: every rider's line, and a table of their distances.
+// The teacher's key: every rider's line, a pin for each report, and a table of their distances.
 import markup
 import ./commentary { Commentary }
 import ./grid { Grid, Spot, label, line, polyline }
 import ./maker { Made }
+import ./pins { draw_pins }
 import ./race { Ride, distance, minute_of, winner }
 import ./sheet { margin, page }
 
@@ -17,6 +18,9 @@ pub fn draw_key(grid: Grid, made: Made, told: Commentary, name: Str) -> Text {
     table_row(0, "Minute", List.filled_by(grid.course.legs + 1, mark => "{minute_of(mark)}"))
   )
 
+  layers = draw_pins(grid, rides, made.facts)
+  parts.push(layers.under)
+
   // Each line is thinner or more broken than the one under it, so both show where they overlap.
   name_spots = finish_spots(grid, rides)
   for rider, ride in rides {
@@ -30,6 +34,7 @@ pub fn draw_key(grid: Grid, made: Made, told: Commentary, name: Str) -> Text {
     parts.push("<g class='rider{rider}'>\n{pieces}</g>\n")
   }
 
+  parts.push(layers.over)
   page("The Bicycle Race: Answer Key", name, Html.join(parts), told)
 }
 

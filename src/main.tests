@@ -37,10 +37,14 @@ test "a wrong option exits with 2, and a failed save with 1" with scenarios {
   })
 }
 
-test "the key has a line for each rider, and the sheet has none" with scenarios {
+test "the key has a line for each rider and a pin for each report, and the sheet has neither"
+    with scenarios {
   with_tool(() => {
-    expect run_command("--seed 7").exit_code == 0
-    expect saved("race-medium-7-key.svg").count("<polyline class='ride'") == 3
-    expect not saved("race-medium-7-sheet.svg").contains("<polyline")
+    reports = run_command("--seed 7").stdout.lines().count(line => line.get(2) == '.')
+    key_svg = saved("race-medium-7-key.svg")
+    expect key_svg.count("<polyline class='ride'") == 3
+    expect key_svg.count("class='needle'") == reports
+    sheet_svg = saved("race-medium-7-sheet.svg")
+    expect not sheet_svg.contains("<polyline") and not sheet_svg.contains("class='needle'")
   })
 }

@@ -1,0 +1,131 @@
+// Pins each report to the part of the graph that it describes.
+import markup
+import math { tau }
+import ./facts { Fact }
+import ./grid { Grid, Spot, line, polyline, px }
+import ./race { Ride }
+import ./sheet { badge }
+
+// A dot on a moment, a band along something that lasted, or a bracket across a gap.
+type Shape = dot | band | bracket
+
+// A pin's needle runs from its numbered head to its tip, which is on the outline.
+data Pin { shape: Shape, outline: List<Spot>, tip: Spot, head: Spot }
+
+// The bands go under the riders' lines, and the rest goes over them.
+pub data Layers { under: Html, over: Html }
+
+const head_radius = 9.0
+const needle_lengths = [24.0, 34.0, 46.0, 60.0, 78.0]
+const needle_directions = 24
+
+pub fn draw_pins(grid: Grid, rides: [Ride], facts: [Fact]) -> Layers {
+  var under = List<Html>(), over = List<Html>(), heads = List<Html>()
+  for index, pin in place_pins(grid, rides, facts) {
+    match pin.shape {
+      :dot => over.push("<circle class='dot' cx='{px(pin.tip.x)}' cy='{px(pin.tip.y)}' r='4.5'/>\n")
+      :band => under.push(polyline("band", pin.outline))
+      :bracket => over.push(polyline("bracket", pin.outline))
+    }
+
+    heads.append([line("needle", pin.tip, pin.head), badge(pin.head, index + 1)])
+  }
+
+  Layers { under: Html.join(under), over: Html.join(over + heads) }
+}
+
+fn place_pins(grid: Grid, rides: [Ride], facts: [Fact]) -> List<Pin> {
+  var pins = List.filled_by(facts.size, index => outline(grid, facts[index], facts[..index]))
+  lines = rides.map(ride => grid.along(ride)) + pins.map(pin => pin.outline)
+
+  // The second round lets the first heads make way for the later ones.
+  for _ in 0..2 {
+    for index in 0..pins.size {
+      others = pins[..index] + pins[index + 1..]
+      tip = pins[index].tip
+      pins[index].head = places_around(grid, tip).min_by(head => crowding(head, tip, others, lines))
+        else panic("some direction leads into the grid")
+    }
+  }
+
+  pins
+}
+
+// Returns the fact's pin, with its head still on its tip.
+fn outline(grid: Grid, fact: Fact, earlier: [Fact]) -> Pin {
+  spots = fact.points.map(point => grid.spot(point))
+  if spots is [spot] {
+    return Pin { shape: :dot, outline: spots, tip: spot, head: spot }
+  }
+
+  if fact.report.topic() != :gap {
+    // This keeps clear of the marks and the halfway lines, where dots tend to be.
+    leg = (spots.size - 1) / 2
+    tip = part_way(spots[leg], spots[leg + 1], 0.35)
+    return Pin { shape: :band, outline: spots, tip, head: tip }
+  }
+
+  // Brackets on the same mark stand at different depths. The last mark has names on its right.
+  beside = earlier.count(other => {
+    other.report.topic() == :gap and other.points[0].minute == fact.points[0].minute
+  })
+
+  depth = (9.0 + 7.0 * F64(beside)) * (if spots[0].x < grid.right() { 1.0 } else { -1.0 })
+  low = spots[0].moved(depth, 0.0)
+  high = spots[1].moved(depth, 0.0)
+  tip = part_way(low, high, 0.5)
+  Pin { shape: :bracket, outline: [spots[0], low, high, spots[1]], tip, head: tip }
+}
+
+// Returns the places for a head that don't cover the axes' numbers or the riders' names.
+fn places_around(grid: Grid, tip: Spot) -> List<Spot> {
+  var places = List<Spot>()
+  for length in needle_lengths {
+    for direction in 0..needle_directions {
+      // The half step keeps needles from lying along the grid's lines.
+      angle = tau * (F64(direction) + 0.5) / F64(needle_directions)
+      places.push(tip.moved(length * angle.cos(), length * angle.sin()))
+    }
+  }
+
+  places.filter(place => grid.holds(place, head_radius))
+}
+
+// Scores a place for a head, where lower is better. Covering another pin is worst, then covering a
+// line, and then a long needle.
+fn crowding(head: Spot, tip: Spot, others: [Pin], lines: [List<Spot>]) -> F64 {
+  var score = apart(head, tip)
+  for other in others {
+    score += 100.0 * shortfall(apart(head, other.head), 2.0 * head_radius + 4.0)
+    score += 20.0 * shortfall(apart_from_segment(head, other.tip, other.head), head_radius + 5.0)
+    score += 20.0 * shortfall(apart_from_segment(other.head, tip, head), head_radius + 5.0)
+    score += 5.0 * shortfall(apart_from_segment(other.tip, tip, head), 6.0)
+  }
+
+  for spots in lines {
+    for index in 1..spots.size {
+      from = spots[index - 1]
+      to = spots[index]
+      score += 6.0 * shortfall(apart_from_segment(head, from, to), head_radius + 9.0)
+      score += 3.0 * shortfall(apart_from_segment(part_way(tip, head, 0.5), from, to), 8.0)
+    }
+  }
+
+  score
+}
+
+fn shortfall(room: F64, wanted: F64) -> F64 {
+  if room < wanted { wanted - room } else { 0.0 }
+}
+
+fn part_way(from: Spot, to: Spot, share: F64) -> Spot {
+  from.moved(share * (to.x - from.x), share * (to.y - from.y))
+}
+
+fn apart(a: Spot, b: Spot) -> F64 { ((a.x - b.x).powi(2) + (a.y - b.y).powi(2)).sqrt() }
+
+fn apart_from_segment(spot: Spot, from: Spot, to: Spot) -> F64 {
+  if from == to { return apart(spot, from) }
+  along = (spot.x - from.x) * (to.x - from.x) + (spot.y - from.y) * (to.y - from.y)
+  apart(spot, part_way(from, to, (along / apart(from, to).powi(2)).clamp(0.0, 1.0)))
+}

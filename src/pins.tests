@@ -1,0 +1,43 @@
+import random
+import ./facts { Point }
+import ./maker { Level }
+import ./race { Course }
+
+test "each pin marks its report's place, and no head covers another" {
+  var rng = random.new(each(0..8))
+  made = maker.make(edit rng, each(Level.all))
+  grid = Grid.for_race(made.puzzle.course, made.puzzle.answer)
+  pins = place_pins(grid, made.puzzle.answer, made.facts)
+  expect pins.size == made.facts.size
+  for index, pin in pins {
+    spots = made.facts[index].points.map(point => grid.spot(point))
+    match pin.shape {
+      :dot => expect spots == [pin.tip]
+      :band => {
+        expect spots == pin.outline
+        expect any leg in 1..spots.size {
+          apart_from_segment(pin.tip, spots[leg - 1], spots[leg]) < 0.01
+        }
+      }
+      :bracket => {
+        expect spots == [pin.outline[0], pin.outline[3]]
+        expect apart_from_segment(pin.tip, pin.outline[1], pin.outline[2]) < 0.01
+      }
+    }
+
+    expect grid.holds(pin.head, head_radius)
+    expect pins[..index].all(other => apart(pin.head, other.head) >= 2.0 * head_radius)
+  }
+}
+
+test "a pin is drawn from its moment to its report's number" {
+  grid = Grid { course: Course { riders: 1, legs: 4, speeds: [0, 2, 5] }, top_km: 10 }
+  facts = [
+    Fact { report: :solo(0, :reached(2, 5)), points: [Point { minute: 20.0, km: 5.0 }] },
+    Fact { report: :solo(0, :reached(4, 7)), points: [Point { minute: 40.0, km: 7.0 }] },
+  ]
+  drawn = draw_pins(grid, [[0, 5, 5, 5, 7]], facts).over.into_text()
+  [_, first, second] = drawn.split_text("<line class='needle' ").list() else panic("two needles")
+  expect first.starts_with("x1='320' y1='485'") and first.contains(">1</text>")
+  expect second.starts_with("x1='556' y1='391'") and second.contains(">2</text>")
+}
