@@ -2,16 +2,23 @@
 import random { Rng }
 import ./race { Course, Race, Ride, Speed, distance, speed_in, winner }
 
-const max_speed = 6  // This is 36 km/h.
+// The fastest speed in a race is from 18 to 36 km/h.
+const min_top_speed = 3
+const max_speed = 6
 
-// Returns a rest and `moving` other speeds, slowest first.
+// Returns a rest and `moving` other speeds, slowest first. Each is at least a third faster than the
+// one before, so that a change of pace is a bend that a pupil can see.
 pub fn invent_speeds(edit rng: Rng, moving: Size) -> List<Speed> {
-  require moving <= max_speed
+  require 1 <= moving <= 3
 
   riding = List.filled_by(max_speed, index => Speed(index + 1))
-  var speeds = rng.sample(riding, moving)
-  speeds.push(0)
-  speeds.sorted()
+  loop {
+    var speeds = rng.sample(riding, moving)
+    speeds.push(0)
+    speeds.sort()
+    are_distinct = every index in 1..speeds.size { 3 * speeds[index] >= 4 * speeds[index - 1] }
+    if are_distinct and speeds[moving] >= min_top_speed { return speeds }
+  }
 }
 
 // Returns steady stretches and rests. It begins and ends on the move, and each stretch has a

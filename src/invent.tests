@@ -3,6 +3,7 @@ test "the speeds are a rest and some different riding speeds" (seed: u32) {
   speeds = invent_speeds(edit rng, 3)
   expect speeds.size == 4
   expect 0 == speeds[0] < speeds[1] < speeds[2] < speeds[3] <= 6
+  expect not (speeds.has(5) and (speeds.has(4) or speeds.has(6)))
 }
 
 test "an invented race keeps the rules, and has a stop and a winner" (seed: u32) {
