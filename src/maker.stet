@@ -53,7 +53,7 @@ pub fn make(edit rng: Rng, level: Level) -> Made {
   Made { puzzle, facts }
 }
 
-// Returns the race's facts in the order to try them, with only one way to tell each event.
+// Returns the race's facts in the order to try them, without any that repeat an earlier one.
 fn candidates(edit rng: Rng, rides: [Ride]) -> List<Fact> {
   var ranked = List<(F64, Fact)>()
   for fact in facts_of(rides) { ranked.push((rng.float() * cost(fact.report.topic()), fact)) }
@@ -61,14 +61,20 @@ fn candidates(edit rng: Rng, rides: [Ride]) -> List<Fact> {
 
   var distinct = List<Fact>()
   for (_, fact) in ranked {
-    is_repeat = distinct.any(earlier => {
-      earlier.report.topic() == fact.report.topic() and earlier.points == fact.points
-    })
-
-    if not is_repeat or fact.report.topic() == :distance { distinct.push(fact) }
+    if not distinct.any(earlier => repeats(fact, earlier)) { distinct.push(fact) }
   }
 
   distinct
+}
+
+// The reporter tells each event once, and gives at most one gap for each marked time.
+fn repeats(fact: Fact, earlier: Fact) -> Bool {
+  topic = fact.report.topic()
+  topic == earlier.report.topic() and match topic {
+    :distance => false  // These are all kept, so that any race can be given away.
+    :gap => fact.points[0].minute == earlier.points[0].minute
+    :pace | :wait | :overtaking | :company => fact.points == earlier.points
+  }
 }
 
 // Adds facts until a pupil can draw the whole race, and then drops those that weren't needed. The

@@ -19,4 +19,7 @@ test "a puzzle's reports are true, in order, enough for a pupil, and all needed"
 
   topics = puzzle.reports.map(said => said.topic())
   expect topics.has(:overtaking) and topics.has(:wait) and topics.has(:gap)
+  gap_marks =
+    puzzle.reports.filter_map(said => if said is :pair(_, _, :led(mark, _)) { mark } else { none })
+  expect Set.of(gap_marks).size == gap_marks.size
 }

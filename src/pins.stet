@@ -35,7 +35,7 @@ pub fn draw_pins(grid: Grid, rides: [Ride], facts: [Fact]) -> Layers {
 }
 
 fn place_pins(grid: Grid, rides: [Ride], facts: [Fact]) -> List<Pin> {
-  var pins = List.filled_by(facts.size, index => outline(grid, facts[index], facts[..index]))
+  var pins = facts.map(fact => outline(grid, fact))
   lines = rides.map(ride => grid.along(ride)) + pins.map(pin => pin.outline)
 
   // The second round lets the first heads make way for the later ones.
@@ -52,7 +52,7 @@ fn place_pins(grid: Grid, rides: [Ride], facts: [Fact]) -> List<Pin> {
 }
 
 // Returns the fact's pin, with its head still on its tip.
-fn outline(grid: Grid, fact: Fact, earlier: [Fact]) -> Pin {
+fn outline(grid: Grid, fact: Fact) -> Pin {
   spots = fact.points.map(point => grid.spot(point))
   if spots is [spot] {
     return Pin { shape: :dot, outline: spots, tip: spot, head: spot }
@@ -65,12 +65,8 @@ fn outline(grid: Grid, fact: Fact, earlier: [Fact]) -> Pin {
     return Pin { shape: :band, outline: spots, tip, head: tip }
   }
 
-  // Brackets on the same mark stand at different depths. The last mark has names on its right.
-  beside = earlier.count(other => {
-    other.report.topic() == :gap and other.points[0].minute == fact.points[0].minute
-  })
-
-  depth = (9.0 + 7.0 * F64(beside)) * (if spots[0].x < grid.right() { 1.0 } else { -1.0 })
+  // The last mark has the riders' names on its right.
+  depth = if spots[0].x < grid.right() { 10.0 } else { -10.0 }
   low = spots[0].moved(depth, 0.0)
   high = spots[1].moved(depth, 0.0)
   tip = part_way(low, high, 0.5)
