@@ -3,6 +3,7 @@
 // Each report is read in the weakest way that a pupil might read it. "Waited from minute 20 to 30"
 // allows a longer wait, for instance. A graph that's the only one under this reading is then the
 // only one under any stricter reading too.
+import ./meaning { begins, did, grows_into, is_drawing, is_true, met, never_goes_back }
 import ./race { Course, Ride, distance, speed_in }
 
 // The time from one mark to a later one.
@@ -45,6 +46,19 @@ pub fn Report.topic(self) -> Topic {
 // Whether the rides, as far as they've been drawn, agree with the report. For a finished race,
 // that's whether the report is true.
 pub fn Report.allows(self, course: Course, drawn: [Ride]) -> Bool {
+  // In a finished race, it allows only what's true.
+  claim if result and every ride in drawn { ride.size == course.legs + 1 } { is_true(self, drawn) }
+
+  // It never rules out the beginning of a race that the report is true of.
+  claim every rides: List<Ride> {
+    if is_drawing(course, drawn)
+        and grows_into(drawn, rides)
+        and every ride in rides { ride.size == course.legs + 1 and never_goes_back(ride) }
+        and is_true(self, rides) {
+      result
+    }
+  }
+
   match self {
     :solo(rider, deed) => rider < drawn.size and deed.allows(course.legs, drawn[rider])
     :pair(rider, other, meeting) => rider < drawn.size
@@ -53,7 +67,16 @@ pub fn Report.allows(self, course: Course, drawn: [Ride]) -> Bool {
   }
 }
 
+spec fn is_start(legs: Int, start: [Int], whole: [Int]) -> Bool {
+  start.size > 0 and begins(start, whole) and whole.size == legs + 1 and never_goes_back(whole)
+}
+
 fn Deed.allows(self, legs: Size, ride: [Int]) -> Bool {
+  claim if result and ride.size == legs + 1 { did(self, ride) }
+  claim every whole: List<Int> {
+    if is_start(legs, ride, whole) and did(self, whole) { result }
+  }
+
   last = ride.size - 1
   match self {
     :reached(mark, km) => mark <= legs and (last < mark or ride[mark] == km)
@@ -72,6 +95,15 @@ fn Deed.allows(self, legs: Size, ride: [Int]) -> Bool {
 }
 
 fn Meeting.allows(self, legs: Size, ride: [Int], other: [Int]) -> Bool {
+  claim if result and ride.size == other.size == legs + 1 { met(self, ride, other) }
+  claim every whole: List<Int>, whole_other: List<Int> {
+    if is_start(legs, ride, whole)
+        and is_start(legs, other, whole_other)
+        and met(self, whole, whole_other) {
+      result
+    }
+  }
+
   last = min(ride.size, other.size) - 1
   match self {
     :led(mark, km) => mark <= legs and (last < mark or ride[mark] - other[mark] == km)

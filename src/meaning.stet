@@ -1,0 +1,100 @@
+// What the sheet's rules and the reports mean, for claims. None of this is run, and it shares no
+// code with the search that's proved against it.
+import ./race { Course, Ride }
+import ./report { Deed, Meeting, Report }
+
+// The race keeps the printed rules, and every report is true of it.
+pub spec fn fits(course: Course, reports: [Report], rides: [Ride]) -> Bool {
+  is_drawing(course, rides)
+    and every ride in rides { ride.size == course.legs + 1 }
+    and every said in reports { is_true(said, rides) }
+}
+
+// The rides keep the printed rules, but may not be finished.
+pub spec fn is_drawing(course: Course, rides: [Ride]) -> Bool {
+  rides.size == course.riders and every ride in rides { keeps_rules(course, ride) }
+}
+
+pub spec fn keeps_rules(course: Course, ride: [Int]) -> Bool {
+  1 <= ride.size <= course.legs + 1 and ride[0] == 0 and every leg in 0..ride.size - 1 {
+    any speed in course.speeds { ride[leg + 1] == ride[leg] + speed }
+  }
+}
+
+pub spec fn never_goes_back(ride: [Int]) -> Bool {
+  every later in 0..ride.size {
+    every earlier in 0..later { ride[earlier] <= ride[later] }
+  }
+}
+
+pub spec fn begins(start: [Int], ride: [Int]) -> Bool {
+  start.size <= ride.size and every mark in 0..start.size { start[mark] == ride[mark] }
+}
+
+pub spec fn grows_into(drawn: [Ride], rides: [Ride]) -> Bool {
+  drawn.size == rides.size and every rider in 0..drawn.size { begins(drawn[rider], rides[rider]) }
+}
+
+pub spec fn is_true(said: Report, rides: [Ride]) -> Bool {
+  match said {
+    :solo(rider, deed) => rider < rides.size and did(deed, rides[rider])
+    :pair(rider, other, meeting) =>
+      rider < rides.size and other < rides.size and met(meeting, rides[rider], rides[other])
+  }
+}
+
+pub spec fn did(deed: Deed, ride: [Int]) -> Bool {
+  match deed {
+    :reached(mark, km) => mark < ride.size and ride[mark] == km
+    :waited(span) => span.to < ride.size
+      and every leg in span.from..span.to { ride[leg + 1] == ride[leg] }
+    :waited_at(km, legs) => any mark in 0..ride.size - legs {
+      ride[mark] == km and ride[mark + legs] == km
+    }
+    :kept_pace(span) => span.to < ride.size
+      and ride[span.from + 1] > ride[span.from]
+      and every leg in span.from..span.to {
+        ride[leg + 1] - ride[leg] == ride[span.from + 1] - ride[span.from]
+      }
+    :sped_up(mark) =>
+      0 < mark < ride.size - 1 and ride[mark + 1] - ride[mark] > ride[mark] - ride[mark - 1]
+    :slowed(mark) =>
+      0 < mark < ride.size - 1 and ride[mark + 1] - ride[mark] < ride[mark] - ride[mark - 1]
+  }
+}
+
+pub spec fn met(meeting: Meeting, ride: [Int], other: [Int]) -> Bool {
+  ride.size == other.size and match meeting {
+    :led(mark, km) => mark < ride.size and ride[mark] == other[mark] + km
+    :overtook_on(mark) => overtook_on(ride, other, mark)
+    :overtook_during(leg) => overtook_during(ride, other, leg)
+    :overtook_halfway(leg) =>
+      overtook_during(ride, other, leg) and ride[leg] + ride[leg + 1] == other[leg] + other[leg + 1]
+    :overtook_at(km) => any mark in 0..ride.size { overtook_at(ride, other, mark, km) }
+    :joined(span) => span.to < ride.size
+      and (span.from == 0 or ride[span.from - 1] < other[span.from - 1])
+      and every mark in span.from..span.to + 1 { ride[mark] == other[mark] }
+  }
+}
+
+pub spec fn overtook_on(ride: [Int], other: [Int], mark: Int) -> Bool {
+  0 < mark < min(ride.size, other.size) - 1
+    and ride[mark - 1] < other[mark - 1]
+    and ride[mark] == other[mark]
+    and ride[mark + 1] > other[mark + 1]
+}
+
+pub spec fn overtook_during(ride: [Int], other: [Int], leg: Int) -> Bool {
+  0 <= leg < min(ride.size, other.size) - 1
+    and ride[leg] < other[leg]
+    and ride[leg + 1] > other[leg + 1]
+}
+
+// The overtaking is at this post, on this mark or in the leg after it. In a leg, that means that
+// both riders take the same time to reach the post.
+pub spec fn overtook_at(ride: [Int], other: [Int], mark: Int, km: Int) -> Bool {
+  (overtook_on(ride, other, mark) and ride[mark] == km)
+    or (overtook_during(ride, other, mark)
+      and (km - ride[mark]) * (other[mark + 1] - other[mark])
+        == (km - other[mark]) * (ride[mark + 1] - ride[mark]))
+}
