@@ -112,3 +112,24 @@ pub spec fn overtook_at(ride: [Int], other: [Int], mark: Int, km: Int) -> Bool {
       and (km - ride[mark]) * (other[mark + 1] - other[mark])
         == (km - other[mark]) * (ride[mark + 1] - ride[mark]))
 }
+
+// Nobody is said to overtake a rider whom they never got ahead of, however close they came.
+pub proof fn catching_up_is_not_overtaking(ride: [Int], other: [Int], meeting: Meeting) {
+  require ride.size == other.size, every mark in 0..ride.size { ride[mark] <= other[mark] }
+  require meeting is not :led(_, _) | :joined(_)
+
+  claim not met(meeting, ride, other)
+}
+
+// If two riders are alongside for a leg, then whatever they did before and after, no overtaking can
+// be reported at any time or post in that leg, including its two ends.
+pub proof fn riding_alongside_is_not_overtaking(ride: [Int], other: [Int], leg: Size, km: Int) {
+  require leg + 1 < ride.size, ride.size == other.size
+  require never_goes_back(ride), never_goes_back(other)
+  require ride[leg] == other[leg], ride[leg + 1] == other[leg + 1]
+  require ride[leg] <= km <= ride[leg + 1]
+
+  claim not met(:overtook_on(leg), ride, other) and not met(:overtook_on(leg + 1), ride, other)
+  claim not met(:overtook_during(leg), ride, other) and not met(:overtook_halfway(leg), ride, other)
+  claim not met(:overtook_at(km), ride, other)
+}
