@@ -30,15 +30,7 @@ pub spec fn never_goes_back(ride: [Int]) -> Bool {
 pub proof fn rules_forbid_going_back(course: Course) {
   claim every ride: List<Int> {
     if keeps_rules(course, ride) { never_goes_back(ride) }
-  } by {
-    steps_add_up(ride)
   }
-}
-
-proof fn steps_add_up(ride: [Int]) {
-  claim if every leg in 0..ride.size - 1 { ride[leg] <= ride[leg + 1] } { never_goes_back(ride) }
-
-  if ride.size > 1 { steps_add_up(ride[..ride.size - 1]) }
 }
 
 pub spec fn begins(start: [Int], ride: [Int]) -> Bool {

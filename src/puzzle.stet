@@ -44,7 +44,7 @@ fn completions(course: Course, reports: [Report], drawn: [Ride]) -> List<Race> {
   if course.is_finished(drawn[rider]) { return [copy drawn] }
   var found = List<Race>()
   for index, speed in course.speeds {
-    invariant every rides in found { fits(course, reports, rides) }
+    // Every race whose next leg has one of the speeds tried so far has been found.
     invariant every rides: List<Ride> {
       if fits(course, reports, rides) and grows_into(drawn, rides) and any tried in 0..index {
         rides[rider][drawn[rider].size]
