@@ -3,5 +3,18 @@
 set -e
 
 "$PROGRAM" --help | grep -q usage
-"$PROGRAM" --seed 7 > first
-"$PROGRAM" --seed 7 | cmp - first
+
+# The maker panics if a puzzle hasn't exactly one answer, so each run tests that too.
+for level in easy medium hard; do
+  for seed in $(seq 0 49) 18446744073709551615; do
+    "$PROGRAM" --level $level --seed $seed --out pack > text 2> log || { cat log; exit 1; }
+    reports=$(grep -c '^[ 0-9][0-9]\. ' text)
+    test "$(grep -c "class='report'" pack/race-$level-$seed-sheet.svg)" = "$reports"
+    test "$(grep -c "class='needle'" pack/race-$level-$seed-key.svg)" = "$reports"
+  done
+done
+
+# With no --out, it saves the same pictures in this folder.
+"$PROGRAM" --seed 7 > text 2> log
+cmp race-medium-7-sheet.svg pack/race-medium-7-sheet.svg
+cmp race-medium-7-key.svg pack/race-medium-7-key.svg
