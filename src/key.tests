@@ -31,3 +31,18 @@ test "the names of riders who tie don't overlap" {
   grid = Grid { course: Course { riders: 3, legs: 1, speeds: [0, 2, 5] }, top_km: 10 }
   expect finish_spots(grid, [[0, 2], [0, 5], [0, 2]]).map(spot => spot.y) == [631.0, 490.0, 647.0]
 }
+
+test "the key names the winner, and gives each rider's distances under the right name" {
+  var rng = random.new(each(0..3))
+  made = maker.make(edit rng, :medium)
+  told = commentate(edit rng, made.puzzle)
+  svg = draw_key(Grid.for_race(made.puzzle.course, made.puzzle.answer), made, told, "Puzzle")
+  for rider, ride in made.puzzle.answer {
+    group = svg.split_text("<g class='rider").list()[rider + 1].cut_text("</g>").0
+    words = group.split_text("</text>").filter_map(piece => piece.cut_last('>').1)
+    expect words[0] == "{told.names[rider]}, {ride[5]} km" and words[1] == told.names[rider]
+    expect words[2..8].join(" ") == ride.map(km => "{km} km").join(" ")
+    has_won = made.puzzle.answer.all(other => other[5] <= ride[5])
+    expect svg.contains("{told.names[rider]} won, covering {ride[5]} km in 50 minutes.") == has_won
+  }
+}
