@@ -12,3 +12,13 @@
 5. Catching up and riding alongside someone is never reported as overtaking.
 6. The key pins each report to the moment that it describes, and the pupil's grid is blank.
 7. A pupil can work the graph out from left to right, without guessing.
+
+## Other rules
+- Every puzzle reports at least one overtaking, one wait and one gap, and has a single winner.
+- The model of a pupil needs every report. A sharper solver may find one to spare.
+- Reports are listed in the order that things happened, though a pupil doesn't need to use that. Nor do they need to use the grid's height, which is the next multiple of 5 km above the winner.
+- An event is told once, and there's at most one gap for each marked time.
+- An overtaking between marks is given by its minute only if that's halfway, and by its post only if that's a whole kilometre. One that isn't halfway may be given by the marks on either side.
+- "Sped up" and "slowed down" are never said of setting off or stopping, and riders who stop together aren't said to ride side by side.
+- Speeds are from 1 to 6 km in 10 minutes, and each is at least a third faster than the one before. Nobody rests in the first or the last 10 minutes, though the answer is the only one without knowing that.
+- Making a puzzle again replaces its two files.
