@@ -12,6 +12,7 @@
 5. Catching up and riding alongside someone is never reported as overtaking.
 6. The key pins each report to the moment that it describes, and the pupil's grid is blank.
 7. A pupil can work the graph out from left to right, without guessing.
+8. A seed and a level always make the same puzzle, in later versions too, so that the number on a printed sheet gets its key again.
 
 ## Other rules
 - Every puzzle reports at least one overtaking, one wait and one gap, and has a single winner.

@@ -48,3 +48,31 @@ test "the key has a line for each rider and a pin for each report, and the sheet
     expect not sheet_svg.contains("<polyline") and not sheet_svg.contains("class='needle'")
   })
 }
+
+// A teacher gets a lost key again from the number on a printed sheet, maybe years later. So if this
+// fails, mend the program and not the files. test/run.sh holds many more numbers to their puzzles.
+const known_puzzles = embed "known/"
+
+test "a number and a level make the puzzle that they always have" with scenarios {
+  with_tool(() => {
+    expect known_puzzles.size == Level.all.size
+    (file, printed) = known_puzzles[each(0..known_puzzles.size)]
+    (level, some(seed)) = file.trim_suffix(".txt").cut('-') else panic("it's named LEVEL-SEED.txt")
+    expect run_command("--level {level} --seed {seed}").stdout == printed.utf8_lossy()
+  })
+}
+
+const readme: [u8] = embed "../README.md"
+
+fn numbered_lines(text: Str) -> List<Str> {
+  text.lines().map(line => line.trim()).filter(line => line.cut('.').0.to_int() is not none)
+}
+
+test "README.md's command prints README.md's puzzle" with scenarios {
+  with_tool(() => {
+    text = readme.utf8_lossy()
+    arguments = text.lines().filter_map(line => line.strip_prefix("    tmp/bicycle-race "))
+    expect arguments.size == 1 and numbered_lines(text).size == 5
+    expect numbered_lines(run_command(arguments[0]).stdout) == numbered_lines(text)
+  })
+}

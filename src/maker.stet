@@ -33,6 +33,8 @@ table cost(topic: Topic) -> F64 {
   :distance   => 2.2
 }
 
+// Any change to what's drawn from `rng`, or to how it's used, gives old sheets' numbers new
+// puzzles.
 pub fn make(edit rng: Rng, level: Level) -> Made {
   speeds = invent_speeds(edit rng, level.riding_speeds)
   course = Course { riders: level.riders, legs: level.legs, speeds }

@@ -8,11 +8,21 @@ set -e
 for level in easy medium hard; do
   for seed in $(seq 0 49) 18446744073709551615; do
     "$PROGRAM" --level $level --seed $seed --out pack > text 2> log || { cat log; exit 1; }
+    cat text >> $level
     reports=$(grep -c '^[ 0-9][0-9]\. ' text)
     test "$(grep -c "class='report'" pack/race-$level-$seed-sheet.svg)" = "$reports"
     test "$(grep -c "class='needle'" pack/race-$level-$seed-key.svg)" = "$reports"
   done
 done
+
+# A number on a printed sheet has to go on making the same puzzle, so that a teacher can get its key
+# again. If these differ, mend the program and not the sums.
+cksum easy medium hard > sums
+diff - sums <<END
+299040267 38966 easy
+2808398072 52995 medium
+2608608786 58925 hard
+END
 
 # With no --out, it saves the same pictures in this folder.
 "$PROGRAM" --seed 7 > text 2> log
