@@ -1,5 +1,7 @@
 // These tests run the real main on a simulated machine.
 import server/scenarios { read_file, run_command }
+import ./reader { axes_of, rides_on }
+import ./svg { Picture }
 
 fn with_tool(scene: fn()) {
   scenarios.run(main, autostart: false, files: [("taken", "a file")], scene)
@@ -74,5 +76,31 @@ test "README.md's command prints README.md's puzzle" with scenarios {
     arguments = text.lines().filter_map(line => line.strip_prefix("    tmp/bicycle-race "))
     expect arguments.size == 1 and numbered_lines(text).size == 5
     expect numbered_lines(run_command(arguments[0]).stdout) == numbered_lines(text)
+  })
+}
+
+// All that a teacher gets from one run.
+data Handout { printed: Text, sheet: Picture, key: Picture }
+
+fn with_handout(level: Level, seed: u64, look: fn(Handout)) {
+  with_tool(() => {
+    result = run_command("--level {level.name} --seed {seed}")
+    expect result.exit_code == 0
+    look(Handout {
+      printed: result.stdout,
+      sheet: svg.open(saved("race-{level.name}-{seed}-sheet.svg")),
+      key: svg.open(saved("race-{level.name}-{seed}-key.svg")),
+    })
+  })
+}
+
+test "both pages have the same grid, and by its numbers the key's lines are the answer"
+    with scenarios {
+  level = each(Level.all)
+  seed = u64(each(0..4))
+  with_handout(level, seed, handout => {
+    var rng = random.new(seed)
+    expect rides_on(handout.key) == maker.make(edit rng, level).puzzle.answer
+    expect axes_of(handout.sheet) == axes_of(handout.key)
   })
 }

@@ -1,0 +1,110 @@
+// Takes a saved picture apart, for tests. It calls nothing of the program's, and fails on any SVG
+// that it doesn't understand, so that what it reports is what a viewer would show.
+
+pub data Xy { x: F64, y: F64 }
+
+// `group` is the class of the <g> that it's in, and `points` are its corners, ends or centre.
+pub data Shape { tag: Text, classes: List<Text>, group: Text, points: List<Xy>, words: Text }
+
+// The shapes are in the order that they're painted.
+pub data Picture { corner: Xy, shapes: List<Shape> }
+
+pub fn Shape.is_a(self, class: Str) -> Bool { @classes.any(own => own == class) }
+
+pub fn Shape.at(self) -> Xy { @points[0] }
+
+// The middle of a line of text is about this far above where it's said to be.
+pub fn Shape.middle(self) -> Xy { Xy { x: @at().x, y: @at().y - 4.0 } }
+
+pub fn Picture.all(self, tag: Str, class: Str) -> List<Shape> {
+  @shapes.filter(shape => shape.tag == tag and shape.is_a(class))
+}
+
+pub fn Picture.texts(self) -> List<Shape> { @shapes.filter(shape => shape.tag == "text") }
+
+pub fn Picture.saying(self, words: Str) -> Shape {
+  [only] = @texts().filter(text => text.words == words) else panic("it should say once: {words}")
+  only
+}
+
+pub fn Xy.apart(self, other: Xy) -> F64 { ((@x - other.x).powi(2) + (@y - other.y).powi(2)).sqrt() }
+
+pub fn open(svg: Str) -> Picture {
+  var picture = Picture { corner: Xy { x: 0.0, y: 0.0 }, shapes: [] }
+  var unclosed = List<Text>(), group = ""
+  for piece in svg.split('<').list()[1..] {
+    (inside, some(after)) = piece.cut('>') else panic("this tag doesn't end: {piece}")
+    if inside.strip_prefix("/") is some(closed) {
+      expect unclosed.pop() == closed
+      if closed == "g" { group = "" }
+      continue
+    }
+
+    tag = inside.cut(' ').0
+    if not inside.ends_with("/") { unclosed.push(tag) }
+    var attributes = attributes_in(inside)
+    class: Text = copy attributes.get("class") else ""
+    attributes.retain((name, _) => name != "class")
+    match tag {
+      "svg" => {
+        expect attributes.get("xmlns") == "http://www.w3.org/2000/svg"
+        expect attributes.get("width") == "210mm" and attributes.get("height") == "297mm"
+        [origin, corner] = points_in(attributes.get("viewBox") else "") else panic("it has a box")
+        expect origin == Xy { x: 0.0, y: 0.0 }
+        picture.corner = corner
+      }
+      "title" | "style" => {}
+      "g" => {
+        // The bicycle is an ornament, and is the only thing that may be moved.
+        expect group == "" and (attributes.is_empty() or class == "bicycle")
+        group = class
+      }
+      else => if group != "bicycle" {
+        picture.shapes.push(Shape {
+          tag,
+          classes: class.words().map(word => copy word),
+          group,
+          points: points_of(tag, attributes),
+          words: unescaped(after.trim()),
+        })
+      }
+    }
+  }
+
+  expect unclosed.is_empty() and svg.starts_with("<svg ")
+  picture
+}
+
+fn attributes_in(inside: Str) -> Map<Text, Text> {
+  pieces = inside.split('\'').list()
+  var attributes = Map<Text, Text>()
+  for index in 1..pieces.size by 2 {
+    name = pieces[index - 1].cut_last(' ').1?.strip_suffix("=") else panic("it's broken: {inside}")
+    attributes[name] = pieces[index]
+  }
+
+  expect 2 * attributes.size + 1 == pieces.size
+  attributes
+}
+
+fn points_of(tag: Str, attributes: Map<Text, Text>) -> List<Xy> {
+  values = attributes.values()
+  match (tag, attributes.keys().join(" ")[..]) {
+    ("line", "x1 y1 x2 y2") | ("polyline", "points") | ("text", "x y") =>
+      points_in(values.join(" "))
+    ("circle", "cx cy r") | ("rect", "x y width height rx") => points_in(values[..2].join(" "))
+    ("rect", "width height fill") => []  // the paper
+    else => panic("these tests can't read a {tag} with {attributes}")
+  }
+}
+
+fn points_in(text: Str) -> List<Xy> {
+  numbers = text.split_in(ascii_set(" ,")).map(word => word.to_float() else panic("{word}?"))
+  numbers.chunks(2).map(pair => Xy { x: pair[0], y: pair[1] })
+}
+
+fn unescaped(words: Str) -> Text {
+  plain = words.replace("&#39;", "'")
+  expect not plain.has('&')
+  plain
+}
