@@ -1,43 +1,5 @@
 import ./maker { Level }
-import ./report { Report, Span }
-
-fn span_of(from: Int, to: Int) -> Span { Span { from: mark_of(from), to: mark_of(to) } }
-
-fn mark_of(minute: Int) -> Size {
-  expect minute % 10 == 0
-  minute / 10
-}
-
-// Works out what a sentence says from its words alone, as a pupil has to.
-fn read_back(sentence: Str, names: [Text]) -> Report {
-  words = sentence.words().map(word => word.trim_chars(ascii_set(",.!")))
-  who = words.filter_map(word => names.find_where(name => name == word))
-  numbers = words.filter_map(word => word.to_int())
-
-  // A fraction would be a word that has a digit and isn't a whole number.
-  expect words.count(word => word.bytes.any(byte => byte.is_digit())) == numbers.size
-  match (who[..], numbers[..]) {
-    ([a], [t, km]) if words.has("covered") or words.has("spotted") =>
-      :solo(a, :reached(mark_of(t), km))
-    ([a], [t, u]) if sentence.contains("waited from") => :solo(a, :waited(span_of(t, u)))
-    ([a], [km, t]) if sentence.contains("waited at") => :solo(a, :waited_at(km, mark_of(t)))
-    ([a], [t, u]) if words.has("steady") => :solo(a, :kept_pace(span_of(t, u)))
-    ([a], [t]) if words.has("sped") => :solo(a, :sped_up(mark_of(t)))
-    ([a], [t]) if words.has("slowed") => :solo(a, :slowed(mark_of(t)))
-    ([a, b], [t, km]) if sentence.contains("km ahead of") => :pair(a, b, :led(mark_of(t), km))
-    ([a, b], [t, km]) if words.has("trailing") => :pair(b, a, :led(mark_of(t), km))
-    ([a, b], [km]) if words.has("overtook") and words.has("post") => :pair(a, b, :overtook_at(km))
-    ([a, b], [t]) if words.has("overtook") and t % 10 == 5 =>
-      :pair(a, b, :overtook_halfway(mark_of(t - 5)))
-    ([a, b], [t]) if words.has("overtook") => :pair(a, b, :overtook_on(mark_of(t)))
-    ([a, b], [t, u]) if words.has("overtook") and u == t + 10 =>
-      :pair(a, b, :overtook_during(mark_of(t)))
-    ([a, b], [t]) if sentence.contains("side by side from the start") =>
-      :pair(a, b, :joined(span_of(0, t)))
-    ([a, b], [t, u]) if sentence.contains("caught up") => :pair(a, b, :joined(span_of(t, u)))
-    else => panic("a pupil can't read this: {sentence}")
-  }
-}
+import ./reader { read_back, span_of }
 
 test "every wording reads back as the report that it was made from" {
   is_plain = each(true, false)

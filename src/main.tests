@@ -1,6 +1,9 @@
 // These tests run the real main on a simulated machine.
 import server/scenarios { read_file, run_command }
-import ./reader { axes_of, rides_on }
+import ./model
+import ./pupil { pencil_in }
+import ./puzzle { Puzzle }
+import ./reader { axes_of, read_sheet, rides_on, sentences_on, slopes_on }
 import ./svg { Picture }
 
 fn with_tool(scene: fn()) {
@@ -103,4 +106,52 @@ test "both pages have the same grid, and by its numbers the key's lines are the 
     expect rides_on(handout.key) == maker.make(edit rng, level).puzzle.answer
     expect axes_of(handout.sheet) == axes_of(handout.key)
   })
+}
+
+// The words on the sheet lead to the lines on the key, and to no others.
+fn check_solution(handout: Handout, level: Level) {
+  told = read_sheet(handout.sheet)
+  rides = rides_on(handout.key)
+  expect told.reports.all(said => model.is_true(said, rides))
+  expect Puzzle.of(told.course, told.reports)?.answer == rides
+  expect pencil_in(told.course, told.reports, level.foresight) == rides
+}
+
+// The sheet, the key and the printed text are about the same puzzle, with the same numbering.
+fn check_agreement(handout: Handout, name: Str) {
+  sentences = sentences_on(handout.sheet)
+  expect sentences_on(handout.key) == sentences
+  expect numbered_lines(handout.printed).join("\n")
+    == List.filled_by(sentences.size, index => "{index + 1}. {sentences[index]}").join("\n")
+  expect axes_of(handout.sheet) == axes_of(handout.key)
+  for page in [handout.sheet, handout.key] { _ = page.saying(name) }
+}
+
+fn check_sheet(sheet: Picture) {
+  course = read_sheet(sheet).course
+  axes = axes_of(sheet)
+  expect axes.minutes == 10 * course.legs
+  expect slopes_on(sheet) == course.speeds.map(speed => Int(speed))
+
+  // Nothing but its own lines is on the grid, or reaches across it.
+  for shape in sheet.shapes {
+    if shape.tag == "line" and ["major", "minor"].any(class => shape.is_a(class)) { continue }
+    expect shape.points.all(point => point.x <= axes.origin.x)
+      or shape.points.all(point => point.x > axes.corner.x)
+      or shape.points.all(point => point.y >= axes.origin.y)
+      or shape.points.all(point => point.y < axes.corner.y)
+  }
+}
+
+fn check_handout(level: Level, seed: u64) {
+  with_handout(level, seed, handout => {
+    check_solution(handout, level)
+    check_agreement(handout, "Puzzle {seed} ({level.name})")
+    check_sheet(handout.sheet)
+  })
+}
+
+test "any puzzle's pages are right, as a person reads them" (level: Level, seed: u64)
+    with scenarios {
+  check_handout(level, seed)
 }

@@ -1,5 +1,7 @@
 // Reads the pages as a person does, for tests: by the numbers and words that are printed on them.
-// It calls nothing of the program's.
+// It uses some of the program's types, and calls none of its code.
+import ./race { Course, Speed }
+import ./report { Report, Span }
 import ./svg { Picture, Shape, Xy }
 
 // Where the lines that are numbered 0 and `minutes`, and 0 and `km`, cross on the page.
@@ -12,7 +14,7 @@ fn grid_lines(page: Picture) -> List<Shape> {
   page.shapes.filter(shape => shape.tag == "line" and (shape.is_a("major") or shape.is_a("minor")))
 }
 
-fn number_in(text: Shape) -> Int { text.words.to_int() else panic("{text.words} isn't whole") }
+fn number_in(words: Str) -> Int { words.to_int() else panic("{words} isn't a whole number") }
 
 // Fails unless there's an even grid, with a numbered line for each kilometre and each marked time.
 pub fn axes_of(page: Picture) -> Axes {
@@ -25,14 +27,14 @@ pub fn axes_of(page: Picture) -> Axes {
     row = rows.first_where(line => (line.at().y - text.middle().y).abs() < 2.0)
       else panic("{text.words} km has no line")
     expect 0.0 < row.at().x - text.at().x < 15.0
-    (number_in(text), row.at().y)
+    (number_in(text.words), row.at().y)
   })
 
   marks = numbers.filter(text => text.is_a("minute")).map(text => {
     column = columns.first_where(line => (line.at().x - text.at().x).abs() < 2.0)
       else panic("minute {text.words} has no line")
     expect 10.0 < text.at().y - column.at().y < 30.0
-    (number_in(text), column.at().x)
+    (number_in(text.words), column.at().x)
   })
 
   expect posts.size > 1 and marks.size > 1
@@ -93,5 +95,117 @@ pub fn rides_on(key: Picture) -> List<List<Int>> {
     expect places.map(place => place.tick) == List.filled_by(axes.minutes / 10 + 1, n => 60 * n)
     expect places.all(place => place.position % 60 == 0 and 0 <= place.position <= 60 * axes.km)
     places.map(place => place.position / 60)
+  })
+}
+
+pub fn span_of(from: Int, to: Int) -> Span { Span { from: mark_of(from), to: mark_of(to) } }
+
+fn mark_of(minute: Int) -> Size {
+  expect minute % 10 == 0
+  minute / 10
+}
+
+// Works out what a sentence says from its words alone, as a pupil has to.
+pub fn read_back(sentence: Str, names: [Text]) -> Report {
+  words = sentence.words().map(word => word.trim_chars(ascii_set(",.!")))
+  who = words.filter_map(word => names.find_where(name => name == word))
+  numbers = words.filter_map(word => word.to_int())
+
+  // A fraction would be a word that has a digit and isn't a whole number.
+  expect words.count(word => word.bytes.any(byte => byte.is_digit())) == numbers.size
+  match (who[..], numbers[..]) {
+    ([a], [t, km]) if words.has("covered") or words.has("spotted") =>
+      :solo(a, :reached(mark_of(t), km))
+    ([a], [t, u]) if sentence.contains("waited from") => :solo(a, :waited(span_of(t, u)))
+    ([a], [km, t]) if sentence.contains("waited at") => :solo(a, :waited_at(km, mark_of(t)))
+    ([a], [t, u]) if words.has("steady") => :solo(a, :kept_pace(span_of(t, u)))
+    ([a], [t]) if words.has("sped") => :solo(a, :sped_up(mark_of(t)))
+    ([a], [t]) if words.has("slowed") => :solo(a, :slowed(mark_of(t)))
+    ([a, b], [t, km]) if sentence.contains("km ahead of") => :pair(a, b, :led(mark_of(t), km))
+    ([a, b], [t, km]) if words.has("trailing") => :pair(b, a, :led(mark_of(t), km))
+    ([a, b], [km]) if words.has("overtook") and words.has("post") => :pair(a, b, :overtook_at(km))
+    ([a, b], [t]) if words.has("overtook") and t % 10 == 5 =>
+      :pair(a, b, :overtook_halfway(mark_of(t - 5)))
+    ([a, b], [t]) if words.has("overtook") => :pair(a, b, :overtook_on(mark_of(t)))
+    ([a, b], [t, u]) if words.has("overtook") and u == t + 10 =>
+      :pair(a, b, :overtook_during(mark_of(t)))
+    ([a, b], [t]) if sentence.contains("side by side from the start") =>
+      :pair(a, b, :joined(span_of(0, t)))
+    ([a, b], [t, u]) if sentence.contains("caught up") => :pair(a, b, :joined(span_of(t, u)))
+    else => panic("a pupil can't read this: {sentence}")
+  }
+}
+
+// What the sheet's words tell a pupil.
+pub data Told { names: List<Text>, course: Course, reports: List<Report> }
+
+// The search takes the first three for granted, so a pupil who isn't told one can draw another
+// graph.
+const rules: List<Text> = [
+  "Everyone starts together at 0 km, and nobody goes backward.",
+  "Riders only change speed, stop or set off at the marked times, every 10 minutes.",
+  "To overtake is to go straight past. Catching up and riding alongside doesn't count.",
+  "The reporter didn't see everything, but exactly one graph fits.",
+]
+
+// Fails unless the sheet has every rule.
+pub fn read_sheet(sheet: Picture) -> Told {
+  lines = sheet.texts().map(text => text.words)
+  for rule in rules { expect lines.has(rule) }
+
+  [task] = lines.filter_map(line => line.strip_suffix(" minutes. Draw each rider's line."))
+    else panic("the sheet sets one task")
+  (who, some(length)) =
+    task.cut_text(" raced to see who could get furthest in ") else panic("the task has a time")
+  names: List<Text> = who.replace(" and ", ", ").split_text(", ").map(name => copy name)
+  expect Set.of(names).size == names.size
+
+  [choice] = lines.filter_map(line => line.strip_prefix("The only speeds are: "))
+    else panic("the sheet has one choice of speeds")
+  speeds = choice.trim_suffix(".").split_text(", ").map(speed => {
+    if speed == "stopped" {
+      Speed(0)
+    } else {
+      Speed(number_in(speed.trim_suffix(" km in 10 minutes")))
+    }
+  })
+
+  course = Course { riders: names.size, legs: mark_of(number_in(length)), speeds }
+  Told { names, course, reports: sentences_on(sheet).map(sentence => read_back(sentence, names)) }
+}
+
+// Returns the reports' sentences. It fails unless they're numbered 1, 2, 3 and so on down the page.
+pub fn sentences_on(page: Picture) -> List<Text> {
+  var sentences = List<Text>(), above = page.saying("From our reporter at the race").at().y
+  for index, sentence in page.all("text", "report") {
+    [number] = page.texts().filter(text => {
+      text != sentence and (text.at().y - sentence.at().y).abs() < 9.0
+    }) else panic("a report shares its line with just its number")
+
+    expect number_in(number.words) == index + 1 and number.at().x < sentence.at().x
+    expect sentence.at().y >= above + 18.0
+    above = sentence.at().y
+    sentences.push(sentence.words)
+  }
+
+  sentences
+}
+
+// Returns the speeds that the slopes are labelled with. It fails unless each slope, laid on the
+// grid, goes that far in one leg.
+pub fn slopes_on(sheet: Picture) -> List<Int> {
+  axes = axes_of(sheet)
+  labels = sheet.texts().filter(text => text.words.ends_with(" km"))
+  slopes = sheet.all("line", "slope")
+  expect labels.size == slopes.size
+  slopes.map(slope => {
+    [from, to] = slope.points else panic("a line has two ends")
+    label = labels.min_by(text => text.middle().apart(to)) else panic("there are labels")
+    speed = number_in(label.words.trim_suffix(" km"))
+    laid = Xy { x: axes.origin.x + to.x - from.x, y: axes.origin.y + to.y - from.y }
+    expect axes.place(laid) == Place { tick: 60, position: 60 * speed }
+    expect label.middle().apart(to) < 10.0 and from.x > axes.corner.x
+    expect from.x < sheet.saying("10 minutes").at().x < to.x
+    speed
   })
 }
