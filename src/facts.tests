@@ -12,25 +12,6 @@ fn is_on(ride: [Int], point: Point) -> Bool {
   (F64(model.position(ride, tick_of(point))) / 60.0 - point.km).abs() < 1e-9
 }
 
-// Returns the ticks that a report describes, by the model.
-fn ticks_described(said: Report, race: [Ride]) -> List<Int> {
-  match said {
-    :solo(_, :reached(mark, _) | :sped_up(mark) | :slowed(mark)) => [mark * 60]
-    :solo(_, :waited(span) | :kept_pace(span)) | :pair(_, _, :joined(span)) =>
-      List.filled_by(span.to - span.from + 1, index => (span.from + index) * 60)
-    :solo(rider, :waited_at(km, legs)) => {
-      arrival = race[rider].find(km) else panic("the rider was there")
-      List.filled_by(legs + 1, index => (arrival + index) * 60)
-    }
-    :pair(_, _, :led(mark, _)) => [mark * 60, mark * 60]
-    :pair(_, _, :overtook_on(mark)) => [mark * 60]
-    :pair(rider, other, :overtook_during(leg) | :overtook_halfway(leg)) =>
-      model.overtakings(race[rider], race[other]).filter(tick => tick / 60 == leg)
-    :pair(rider, other, :overtook_at(km)) => model.overtakings(race[rider], race[other])
-      .filter(tick => model.position(race[rider], tick) == km * 60)
-  }
-}
-
 test "in every small race, each fact is true and is placed at the moment it describes" {
   rides = model.all_rides(3, [0, 1, 3, 6])
   for first in rides {
@@ -39,7 +20,7 @@ test "in every small race, each fact is true and is placed at the moment it desc
       var crossings = Set<Int>()
       for fact in facts_of(race) {
         expect model.is_true(fact.report, race)
-        expect fact.points.map(point => tick_of(point)) == ticks_described(fact.report, race)
+        expect fact.points.map(point => tick_of(point)) == model.ticks_described(fact.report, race)
         match fact.report {
           :solo(rider, _) => expect fact.points.all(point => is_on(race[rider], point))
           :pair(rider, other, :led(_, _)) =>

@@ -3,7 +3,8 @@ import server/scenarios { read_file, run_command }
 import ./model
 import ./pupil { pencil_in }
 import ./puzzle { Puzzle }
-import ./reader { axes_of, read_sheet, rides_on, sentences_on, slopes_on }
+import ./reader { Place, axes_of, pins_on, read_sheet, rides_on, row_of, sentences_on, slopes_on }
+import ./report { Report }
 import ./svg { Picture }
 
 fn with_tool(scene: fn()) {
@@ -85,23 +86,22 @@ test "README.md's command prints README.md's puzzle" with scenarios {
 // All that a teacher gets from one run.
 data Handout { printed: Text, sheet: Picture, key: Picture }
 
-fn with_handout(level: Level, seed: u64, look: fn(Handout)) {
-  with_tool(() => {
-    result = run_command("--level {level.name} --seed {seed}")
-    expect result.exit_code == 0
-    look(Handout {
-      printed: result.stdout,
-      sheet: svg.open(saved("race-{level.name}-{seed}-sheet.svg")),
-      key: svg.open(saved("race-{level.name}-{seed}-key.svg")),
-    })
-  })
+fn make_handout(level: Level, seed: u64) -> Handout {
+  result = run_command("--level {level.name} --seed {seed}")
+  expect result.exit_code == 0
+  Handout {
+    printed: result.stdout,
+    sheet: svg.open(saved("race-{level.name}-{seed}-sheet.svg")),
+    key: svg.open(saved("race-{level.name}-{seed}-key.svg")),
+  }
 }
 
 test "both pages have the same grid, and by its numbers the key's lines are the answer"
     with scenarios {
   level = each(Level.all)
   seed = u64(each(0..4))
-  with_handout(level, seed, handout => {
+  with_tool(() => {
+    handout = make_handout(level, seed)
     var rng = random.new(seed)
     expect rides_on(handout.key) == maker.make(edit rng, level).puzzle.answer
     expect axes_of(handout.sheet) == axes_of(handout.key)
@@ -143,15 +143,115 @@ fn check_sheet(sheet: Picture) {
   }
 }
 
-fn check_handout(level: Level, seed: u64) {
-  with_handout(level, seed, handout => {
-    check_solution(handout, level)
-    check_agreement(handout, "Puzzle {seed} ({level.name})")
-    check_sheet(handout.sheet)
+// Each line is named at its end and in the table, and the table and the result agree with it.
+fn check_names(key: Picture, names: [Text]) {
+  rides = rides_on(key)
+  end = rides[0].size - 1
+  header = row_of(key, "Minute")
+  expect header.map(cell => cell.1) == List.filled_by(end + 1, mark => "{10 * mark}")
+  lines = key.all("polyline", "ride")
+  for rider, ride in rides {
+    name = names[rider]
+    expect row_of(key, name) == List.filled_by(end + 1, mark => (header[mark].0, "{ride[mark]} km"))
+    [sample] = key.all("line", "ride").filter(line => line.group == lines[rider].group)
+      else panic("each kind of line has one sample")
+    expect (sample.at().y - key.saying(name).middle().y).abs() < 2.0
+
+    // A name may have been pushed down by one line of text, to make room.
+    label = key.saying("{name}, {ride[end]} km")
+    expect label.group == lines[rider].group
+    expect label.middle().apart(lines[rider].points[end]) < 25.0
+    if rides.count(other => other[end] >= ride[end]) == 1 {
+      _ = key.saying("{name} won, covering {ride[end]} km in {10 * end} minutes.")
+    }
+  }
+}
+
+// Returns the class of the mark that a report should have, and the places that it should be on.
+fn mark_for(said: Report, rides: [List<Int>]) -> (Str, List<Place>) {
+  ticks = model.ticks_described(said, rides)
+  riders: List<Size> = match said {
+    :pair(rider, other, :led(_, _)) => [other, rider]
+    :solo(rider, _) | :pair(rider, _, _) => List.filled(ticks.size, rider)
+  }
+
+  places = List.filled_by(ticks.size, index => {
+    Place { tick: ticks[index], position: model.position(rides[riders[index]], ticks[index]) }
   })
+
+  (if ticks.size == 1 { "dot" } else if ticks[0] == ticks[1] { "bracket" } else { "band" }, places)
+}
+
+// The pin with each report's number points to a mark of its own, on the part of the graph that the
+// report's words describe.
+fn check_pins(key: Picture, reports: [Report]) {
+  axes = axes_of(key)
+  rides = rides_on(key)
+  pins = pins_on(key)
+  expect pins.map(pin => pin.number) == List.filled_by(reports.size, index => index + 1)
+  var marks =
+    key.all("circle", "dot") + key.all("polyline", "band") + key.all("polyline", "bracket")
+  for index, pin in pins {
+    (class, places) = mark_for(reports[index], rides)
+    found = marks.find_where(mark => {
+      ends = if mark.is_a("bracket") { [mark.at(), mark.points[3]] } else { copy mark.points }
+      mark.is_a(class) and ends.map(point => axes.place(point)) == places and mark.touches(pin.tip)
+    }) else panic("pin {pin.number} isn't on a {class} at {places}")
+
+    marks.remove(found)
+
+    // A head is 9 pixels from its middle to its edge.
+    expect pins[..index].all(other => pin.head.apart(other.head) >= 18.0)
+    expect pins.all(other => pin.head.apart(other.tip) > 9.0)
+  }
+
+  expect marks.is_empty()
+}
+
+fn check_handout(handout: Handout, level: Level, seed: u64) {
+  check_solution(handout, level)
+  check_agreement(handout, "Puzzle {seed} ({level.name})")
+  check_sheet(handout.sheet)
+  told = read_sheet(handout.sheet)
+  check_names(handout.key, told.names)
+  check_pins(handout.key, told.reports)
 }
 
 test "any puzzle's pages are right, as a person reads them" (level: Level, seed: u64)
     with scenarios {
-  check_handout(level, seed)
+  with_tool(() => check_handout(make_handout(level, seed), level, seed))
+}
+
+// This has no `else`, so a new kind of report can't be added without a thought for the test below.
+table kind_of(said: Report) -> Str {
+  :solo(_, :reached(_, _))          => "reached"
+  :solo(_, :waited(_))              => "waited"
+  :solo(_, :waited_at(_, _))        => "waited at"
+  :solo(_, :kept_pace(_))           => "kept pace"
+  :solo(_, :sped_up(_))             => "sped up"
+  :solo(_, :slowed(_))              => "slowed"
+  :pair(_, _, :led(_, _))           => "led"
+  :pair(_, _, :overtook_on(_))      => "overtook on"
+  :pair(_, _, :overtook_during(_))  => "overtook during"
+  :pair(_, _, :overtook_halfway(_)) => "overtook halfway"
+  :pair(_, _, :overtook_at(_))      => "overtook at"
+  :pair(_, _, :joined(_))           => "joined"
+}
+
+test "the pages are right for every kind of report, a tie for second place and a long commentary"
+    with scenarios {
+  var kinds = Set<Text>(), has_tie = false, most_reports = 0
+  chosen: List<(Level, u64)> = [(:medium, 27), (:medium, 553), (:hard, 583)]
+  with_tool(
+    () => for (level, seed) in chosen {
+      handout = make_handout(level, seed)
+      check_handout(handout, level, seed)
+      reports = read_sheet(handout.sheet).reports
+      for said in reports { kinds.add(kind_of(said)) }
+      most_reports = max(most_reports, reports.size)
+      if Set.of(rides_on(handout.key).map(ride => ride[level.legs])).size < 3 { has_tie = true }
+    }
+  )
+
+  expect kinds.size == 12 and has_tie and most_reports == 15
 }

@@ -70,6 +70,25 @@ pub fn is_true(report: Report, race: [List<Int>]) -> Bool {
   }
 }
 
+// Returns the ticks that a report describes, by the
+pub fn ticks_described(said: Report, race: [List<Int>]) -> List<Int> {
+  match said {
+    :solo(_, :reached(mark, _) | :sped_up(mark) | :slowed(mark)) => [mark * 60]
+    :solo(_, :waited(span) | :kept_pace(span)) | :pair(_, _, :joined(span)) =>
+      List.filled_by(span.to - span.from + 1, index => (span.from + index) * 60)
+    :solo(rider, :waited_at(km, legs)) => {
+      arrival = race[rider].find(km) else panic("the rider was there")
+      List.filled_by(legs + 1, index => (arrival + index) * 60)
+    }
+    :pair(_, _, :led(mark, _)) => [mark * 60, mark * 60]
+    :pair(_, _, :overtook_on(mark)) => [mark * 60]
+    :pair(rider, other, :overtook_during(leg) | :overtook_halfway(leg)) =>
+      overtakings(race[rider], race[other]).filter(tick => tick / 60 == leg)
+    :pair(rider, other, :overtook_at(km)) =>
+      overtakings(race[rider], race[other]).filter(tick => position(race[rider], tick) == km * 60)
+  }
+}
+
 pub fn all_rides(legs: Int, speeds: [Int]) -> List<List<Int>> {
   if legs == 0 { return [[0]] }
   var rides = List<List<Int>>()

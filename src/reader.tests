@@ -209,3 +209,23 @@ pub fn slopes_on(sheet: Picture) -> List<Int> {
     speed
   })
 }
+
+// A pin's number, the middle of its head, and where its needle points.
+pub data Pin { number: Int, head: Xy, tip: Xy }
+
+pub fn pins_on(key: Picture) -> List<Pin> {
+  key.all("line", "needle").map(needle => {
+    [tip, head] = needle.points else panic("a line has two ends")
+    expect key.all("circle", "badge").any(badge => badge.at() == head)
+    [number] = key.texts().filter(text => text.middle().apart(head) < 2.0)
+      else panic("a head has one number")
+    Pin { number: number_in(number.words), head, tip }
+  })
+}
+
+// Returns the words in the table's row that has this heading, each with its distance from the left.
+pub fn row_of(key: Picture, heading: Str) -> List<(F64, Text)> {
+  start = key.saying(heading).at()
+  cells = key.texts().filter(text => text.at().y == start.y and text.at().x > start.x)
+  cells.map(cell => (cell.at().x, cell.words))
+}

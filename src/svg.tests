@@ -16,6 +16,14 @@ pub fn Shape.at(self) -> Xy { @points[0] }
 // The middle of a line of text is about this far above where it's said to be.
 pub fn Shape.middle(self) -> Xy { Xy { x: @at().x, y: @at().y - 4.0 } }
 
+// Whether the point is on the shape's centre, or on a line between its corners.
+pub fn Shape.touches(self, point: Xy) -> Bool {
+  point == @at() or any index in 1..@points.size {
+    point.apart(@points[index - 1]) + point.apart(@points[index])
+      < @points[index - 1].apart(@points[index]) + 0.001
+  }
+}
+
 pub fn Picture.all(self, tag: Str, class: Str) -> List<Shape> {
   @shapes.filter(shape => shape.tag == tag and shape.is_a(class))
 }
