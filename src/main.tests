@@ -208,6 +208,40 @@ fn check_pins(key: Picture, reports: [Report]) {
   expect marks.is_empty()
 }
 
+// All that the other checks have read is on the paper, shows there, and isn't painted over.
+fn check_ink(page: Picture) {
+  for index, shape in page.shapes {
+    expect shape.points.all(at => 0.0 < at.x < page.corner.x and 0.0 < at.y < page.corner.y)
+    match shape.tag {
+      "line" | "polyline" => {
+        expect shape.darkness("stroke") > 30.0 and shape.number("stroke-width", 1.0) > 0.5
+        expect shape.tag == "line" or shape.style.get("fill") == "none"
+      }
+      "text" => {
+        expect shape.darkness("fill") > 128.0 and shape.number("font-size", 14.0) >= 10.0
+        if shape.is_a("km") { expect shape.style.get("text-anchor") == "end" }
+        if shape.is_a("minute") { expect shape.style.get("text-anchor") == "middle" }
+      }
+      "circle" => expect shape.darkness("stroke") > 128.0 and shape.darkness("fill") < 128.0
+      else => {
+        // The paper comes first, and only the title comes before the panel that's under it.
+        expect shape.darkness("fill") < 30.0
+        expect page.shapes[..index].all(under => under.tag == "rect" or under.is_a("title"))
+      }
+    }
+
+    if shape.is_a("band") {
+      expect not page.shapes[..index].any(under => under.is_a("ride"))
+    }
+  }
+
+  // Each rider's line differs from the others in colour, and in a black-and-white copy too.
+  lines = page.all("polyline", "ride")
+  for property in ["stroke", "stroke-dasharray"] {
+    expect Set.of(lines.map(line => "{line.style.get(property) else ""}")).size == lines.size
+  }
+}
+
 fn check_handout(handout: Handout, level: Level, seed: u64) {
   check_solution(handout, level)
   check_agreement(handout, "Puzzle {seed} ({level.name})")
@@ -215,6 +249,7 @@ fn check_handout(handout: Handout, level: Level, seed: u64) {
   told = read_sheet(handout.sheet)
   check_names(handout.key, told.names)
   check_pins(handout.key, told.reports)
+  for page in [handout.sheet, handout.key] { check_ink(page) }
 }
 
 test "any puzzle's pages are right, as a person reads them" (level: Level, seed: u64)

@@ -4,7 +4,15 @@
 pub data Xy { x: F64, y: F64 }
 
 // `group` is the class of the <g> that it's in, and `points` are its corners, ends or centre.
-pub data Shape { tag: Text, classes: List<Text>, group: Text, points: List<Xy>, words: Text }
+// `style` has the properties that the style sheet gives it.
+pub data Shape {
+  tag: Text,
+  classes: List<Text>,
+  group: Text,
+  points: List<Xy>,
+  words: Text,
+  style: Map<Text, Text>,
+}
 
 // The shapes are in the order that they're painted.
 pub data Picture { corner: Xy, shapes: List<Shape> }
@@ -39,7 +47,7 @@ pub fn Xy.apart(self, other: Xy) -> F64 { ((@x - other.x).powi(2) + (@y - other.
 
 pub fn open(svg: Str) -> Picture {
   var picture = Picture { corner: Xy { x: 0.0, y: 0.0 }, shapes: [] }
-  var unclosed = List<Text>(), group = ""
+  var unclosed = List<Text>(), group = "", rules = List<StyleRule>()
   for piece in svg.split('<').list()[1..] {
     (inside, some(after)) = piece.cut('>') else panic("this tag doesn't end: {piece}")
     if inside.strip_prefix("/") is some(closed) {
@@ -61,26 +69,80 @@ pub fn open(svg: Str) -> Picture {
         expect origin == Xy { x: 0.0, y: 0.0 }
         picture.corner = corner
       }
-      "title" | "style" => {}
+      "title" => {}
+      "style" => rules = rules_in(after)
       "g" => {
         // The bicycle is an ornament, and is the only thing that may be moved.
         expect group == "" and (attributes.is_empty() or class == "bicycle")
         group = class
       }
       else => if group != "bicycle" {
-        picture.shapes.push(Shape {
+        var shape = Shape {
           tag,
           classes: class.words().map(word => copy word),
           group,
           points: points_of(tag, attributes),
           words: unescaped(after.trim()),
-        })
+          style: Map(),
+        }
+
+        for rule in rules {
+          if selects(rule.selector, shape) { shape.style[rule.property] = rule.value }
+        }
+
+        picture.shapes.push(shape)
       }
     }
   }
 
   expect unclosed.is_empty() and svg.starts_with("<svg ")
   picture
+}
+
+data StyleRule { selector: Text, property: Text, value: Text }
+
+// Any other property, such as `display` or `transform`, might hide a shape or move it.
+const known_properties: List<Text> = [
+  "fill", "font", "font-size", "font-weight", "opacity", "stroke", "stroke-dasharray",
+  "stroke-linecap", "stroke-linejoin", "stroke-width", "text-anchor",
+]
+
+// Returns the rules in the order to apply them, with the most specific last.
+fn rules_in(style_sheet: Str) -> List<StyleRule> {
+  var rules = List<StyleRule>()
+  for line in style_sheet.trim().lines() {
+    (selectors, some(body)) = line.cut('{') else panic("each line is a rule: {line}")
+    for selector in selectors.split(',') {
+      for setting in body.trim_suffix("}").split(';') {
+        (property, some(value)) = setting.trim().cut(':') else panic("it has no value: {setting}")
+        expect known_properties.any(known => known == property)
+        rules.push(StyleRule { selector: selector.trim(), property, value: value.trim() })
+      }
+    }
+  }
+
+  rules.sorted_by(rule => rule.selector.count("."))
+}
+
+fn selects(selector: Str, shape: Shape) -> Bool {
+  match selector.split('.').list()[..] {
+    ["text"] => shape.tag == "text"
+    ["", class] => shape.is_a(class)
+    ["", group, class] if group.ends_with(" ") => shape.group == group.trim() and shape.is_a(class)
+    else => panic("these tests can't read the selector {selector}")
+  }
+}
+
+// How far a colour is from white paper, from 0 to 255, in the ink that it has most of.
+pub fn Shape.darkness(self, property: Str) -> F64 {
+  digits = @style.get(property)?.strip_prefix("#") else return 0.0
+  inks = [0, 2, 4].map(at => digits[at..at + 2].parse_digits(16) else panic("{digits} is a colour"))
+  F64(255 - Int(inks.min() else panic("there are three"))) * @number("opacity", 1.0)
+}
+
+pub fn Shape.number(self, property: Str, usual: F64) -> F64 {
+  value = @style.get(property) else return usual
+  value.trim_suffix("px").to_float() else panic("{value} isn't a number")
 }
 
 fn attributes_in(inside: Str) -> Map<Text, Text> {
