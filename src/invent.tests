@@ -24,3 +24,20 @@ test "an invented race keeps the rules, and has a stop and a winner" (seed: u32)
   finish = rides.map(ride => ride[6]).sorted()
   expect finish[2] > finish[1]
 }
+
+test "each riding speed is from 1 to 6, and at least a third faster than the last" (seed: u32) {
+  var rng = random.new(seed)
+  count = each(2, 3)
+  speeds = invent_speeds(edit rng, count)
+  expect speeds.size == count + 1 and speeds[0] == 0 and speeds[1] >= 1 and speeds[count] <= 6
+  for index in 1..count {
+    expect 3 * (speeds[index + 1] - speeds[index]) >= speeds[index]
+  }
+}
+
+test "nobody rests in the first or the last leg" (seed: u32) {
+  var rng = random.new(seed)
+  legs = each(4, 5, 6)
+  course = Course { riders: 3, legs, speeds: invent_speeds(edit rng, each(2, 3)) }
+  for ride in invent_race(edit rng, course) { expect ride[1] > 0 and ride[legs] > ride[legs - 1] }
+}

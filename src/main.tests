@@ -1,5 +1,5 @@
 // These tests run the real main on a simulated machine.
-import server/scenarios { read_file, run_command }
+import server/scenarios { read_file, run_command, write_file }
 import ./model
 import ./pupil { pencil_in }
 import ./puzzle { Puzzle }
@@ -40,6 +40,31 @@ test "a wrong option exits with 2, and a failed save with 1" with scenarios {
     expect run_command(each("--level fiendish", "--seed=-1", "--seed 1.5", "extra")).exit_code == 2
     failed = run_command("--level easy --out taken")
     expect failed.exit_code == 1 and failed.stdout == "" and failed.stderr.contains("taken")
+  })
+}
+
+test "without a seed, the puzzles differ" with scenarios {
+  with_tool(() => {
+    expect Set.of(List.filled_by(3, _ => run_command("--level easy").stdout)).size == 3
+  })
+}
+
+test "making a puzzle again replaces its two files" with scenarios {
+  with_tool(() => {
+    names = ["race-easy-7-sheet.svg", "race-easy-7-key.svg"]
+    expect run_command("--level easy --seed 7").exit_code == 0
+    first = names.map(name => saved(name))
+    for name in names { write_file(name, "scribbles\n".repeat(5000)) }
+    expect run_command("--level easy --seed 7").exit_code == 0
+    expect names.map(name => saved(name)) == first
+  })
+}
+
+test "if either page can't be saved, it says which and prints no puzzle" with scenarios {
+  blocked = each("race-easy-7-sheet.svg", "race-easy-7-key.svg")
+  scenarios.run(main, autostart: false, files: [("{blocked}/inside", "")], () => {
+    failed = run_command("--level easy --seed 7")
+    expect failed.exit_code == 1 and failed.stdout == "" and failed.stderr.contains(blocked)
   })
 }
 

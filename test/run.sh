@@ -28,3 +28,8 @@ END
 "$PROGRAM" --seed 7 > text 2> log
 cmp race-medium-7-sheet.svg pack/race-medium-7-sheet.svg
 cmp race-medium-7-key.svg pack/race-medium-7-key.svg
+
+# It exits with 1 if it can't print.
+status=0
+"$PROGRAM" --seed 7 > /dev/full 2> log || status=$?
+test $status = 1
