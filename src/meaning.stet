@@ -41,6 +41,27 @@ pub spec fn grows_into(drawn: [Ride], rides: [Ride]) -> Bool {
   drawn.size == rides.size and every rider in 0..drawn.size { begins(drawn[rider], rides[rider]) }
 }
 
+// In `rides`, the first leg that's missing from this rider's drawing has this speed.
+pub spec fn goes_on_at(drawn: [Ride], rides: [Ride], rider: Int, speed: Int) -> Bool {
+  0 <= rider < min(drawn.size, rides.size)
+    and 0 < drawn[rider].size < rides[rider].size
+    and rides[rider][drawn[rider].size] == drawn[rider][drawn[rider].size - 1] + speed
+}
+
+pub proof fn some_speed_comes_next(course: Course, reports: [Report], drawn: [Ride]) {
+  require is_drawing(course, drawn)
+
+  claim every rides: List<Ride> {
+    if fits(course, reports, rides) and grows_into(drawn, rides) {
+      every rider in 0..drawn.size {
+        if drawn[rider].size <= course.legs {
+          any speed in course.speeds { goes_on_at(drawn, rides, rider, speed) }
+        }
+      }
+    }
+  }
+}
+
 pub spec fn is_true(said: Report, rides: [Ride]) -> Bool {
   match said {
     :solo(rider, deed) => rider < rides.size and did(deed, rides[rider])

@@ -1,6 +1,7 @@
 // What a race is, and the rules that every rider keeps.
 //
 // The marked times are called marks, and mark 0 is the start. Leg n runs from mark n to mark n + 1.
+import ./meaning { goes_on_at, grows_into }
 
 pub const leg_minutes = 10
 
@@ -40,6 +41,12 @@ pub fn Course.is_finished(self, ride: [Int]) -> Bool { ride.size > @legs }
 
 // Returns the drawing with one more leg for this rider.
 pub fn with_leg(drawn: [Ride], rider: Int, speed: Speed) -> Race {
+  claim every rides: List<Ride> {
+    if grows_into(drawn, rides) and goes_on_at(drawn, rides, rider, speed) {
+      grows_into(result, rides)
+    }
+  }
+
   var longer = copy drawn
   longer[rider].push(distance(drawn[rider]) + speed)
   longer
