@@ -2,6 +2,7 @@
 //
 // A fact has to be true however strictly it's read. So a wait or a steady stretch is reported
 // whole, and stopping or setting off again isn't called a change of pace.
+import ./meaning { bends_at, did_strictly, is_strictly_true, met_strictly, never_goes_back }
 import ./race { Ride, minute_of, speed_in }
 import ./report { Deed, Meeting, Report, Span, crosses, crosses_at, passes_on }
 
@@ -13,6 +14,9 @@ pub data Point { minute: F64, km: F64 }
 pub data Fact { report: Report, points: List<Point> }
 
 pub fn facts_of(race: [Ride]) -> List<Fact> {
+  proved require every ride in race { ride.size == race[0].size and never_goes_back(ride) }
+  claim every fact in result { is_strictly_true(fact.report, race) }
+
   var facts = List<Fact>()
   for rider, ride in race {
     for (deed, points) in deeds(ride) { facts.push(Fact { report: :solo(rider, deed), points }) }
@@ -38,8 +42,19 @@ fn points_along(ride: [Int], span: Span) -> List<Point> {
   List.filled_by(span.to - span.from + 1, index => point_on(ride, span.from + index))
 }
 
+spec fn is_stretch(ride: [Int], span: Span) -> Bool {
+  span.to < ride.size
+    and bends_at(ride, span.from)
+    and bends_at(ride, span.to)
+    and every leg in span.from..span.to {
+      ride[leg + 1] - ride[leg] == ride[span.from + 1] - ride[span.from]
+    }
+}
+
 // Splits a ride wherever its speed changes.
 fn stretches(ride: [Int]) -> List<Span> {
+  claim every span in result { is_stretch(ride, span) }
+
   var spans = List<Span>(), from = 0
   for to in 1..ride.size {
     if to == ride.size - 1 or speed_in(ride, to) != speed_in(ride, from) {
@@ -52,6 +67,9 @@ fn stretches(ride: [Int]) -> List<Span> {
 }
 
 fn deeds(ride: [Int]) -> List<(Deed, List<Point>)> {
+  proved require never_goes_back(ride)
+  claim every told in result { did_strictly(told.0, ride) }
+
   var found = List<(Deed, List<Point>)>()
   for mark in 1..ride.size {
     found.push((:reached(mark, ride[mark]), [point_on(ride, mark)]))
@@ -78,6 +96,9 @@ fn deeds(ride: [Int]) -> List<(Deed, List<Point>)> {
 }
 
 fn gaps(ride: [Int], other: [Int]) -> List<(Meeting, List<Point>)> {
+  proved require ride.size == other.size
+  claim every told in result { met_strictly(told.0, ride, other) }
+
   var found = List<(Meeting, List<Point>)>()
   for mark in 1..ride.size {
     lead = ride[mark] - other[mark]
@@ -90,6 +111,9 @@ fn gaps(ride: [Int], other: [Int]) -> List<(Meeting, List<Point>)> {
 }
 
 fn overtakings(ride: [Int], other: [Int]) -> List<(Meeting, List<Point>)> {
+  proved require ride.size == other.size
+  claim every told in result { met_strictly(told.0, ride, other) }
+
   var found = List<(Meeting, List<Point>)>()
   for leg in 0..ride.size - 1 {
     if leg > 0 and passes_on(ride, other, leg) {
@@ -121,6 +145,9 @@ fn overtakings(ride: [Int], other: [Int]) -> List<(Meeting, List<Point>)> {
 // Finds each time that `ride` came up to `other` and they rode on together. Neither of them caught
 // up if they set off together, so that's only found for the one who is named first.
 fn company(ride: [Int], other: [Int], is_named_first: Bool) -> List<(Meeting, List<Point>)> {
+  proved require ride.size == other.size
+  claim every told in result { met_strictly(told.0, ride, other) }
+
   var found = List<(Meeting, List<Point>)>()
   for from in 0..ride.size - 1 {
     has_joined = if from == 0 { is_named_first } else { ride[from - 1] < other[from - 1] }

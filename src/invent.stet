@@ -1,5 +1,6 @@
 // Invents races that are worth reporting.
 import random { Rng }
+import ./meaning { fits, keeps_rules }
 import ./race { Course, Race, Ride, Speed, distance, speed_in, winner }
 
 // The fastest speed in a race is from 18 to 36 km/h.
@@ -24,8 +25,12 @@ pub fn invent_speeds(edit rng: Rng, moving: Size) -> List<Speed> {
 // Returns steady stretches and rests. It begins and ends on the move, and each stretch has a
 // different speed from the one before.
 fn invent_ride(edit rng: Rng, course: Course) -> Ride {
+  claim keeps_rules(course, result) and result.size == course.legs + 1
+
   var ride: Ride = [0], previous = 0
   while ride.size <= course.legs {
+    invariant keeps_rules(course, ride)
+
     left = course.legs + 1 - ride.size
     length = min(if rng.chance(0.3) { 2 } else { 1 }, left)
     choices = course.speeds.filter(speed => speed != previous and (speed > 0 or length < left))
@@ -67,6 +72,8 @@ fn has_rest(ride: [Int]) -> Bool {
 
 // Returns a race with one winner, in which somebody stops.
 pub fn invent_race(edit rng: Rng, course: Course) -> Race {
+  claim fits(course, [], result)
+
   loop {
     var rides = List<Ride>()
     for _ in 0..course.riders { rides.push(invent_ride(edit rng, course)) }

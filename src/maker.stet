@@ -2,6 +2,7 @@
 import random { Rng }
 import ./facts { Fact, facts_of }
 import ./invent { invent_race, invent_speeds }
+import ./meaning { fits, is_strictly_true, never_goes_back, rules_forbid_going_back }
 import ./pupil { can_solve }
 import ./puzzle { Puzzle }
 import ./race { Course, Ride }
@@ -15,7 +16,12 @@ pub table Level | riders: Size | legs: Size | riding_speeds: Size | foresight: S
 }
 
 // `facts` has the puzzle's reports, in the same order, with their places on the graph.
-pub data Made { puzzle: Puzzle, facts: List<Fact> }
+pub type Made { pub readonly puzzle: Puzzle, pub readonly facts: List<Fact> }
+  // So the pin with a report's number is made from that report's fact.
+  claim @facts.map(fact => fact.report) == @puzzle.reports
+
+  // However strictly a pupil reads a report, it's true of the answer.
+  claim every said in @puzzle.reports { is_strictly_true(said, @puzzle.answer) }
 
 // The puzzle with the fewest reports is chosen from this many.
 const drafts_per_puzzle = 6
@@ -39,7 +45,10 @@ pub fn make(edit rng: Rng, level: Level) -> Made {
   speeds = invent_speeds(edit rng, level.riding_speeds)
   course = Course { riders: level.riders, legs: level.legs, speeds }
   var drafts = List<List<Fact>>()
+  proof rules_forbid_going_back(course)
   while drafts.size < drafts_per_puzzle {
+    invariant every draft in drafts { tells_of_a_race(course, draft) }
+
     rides = invent_race(edit rng, course)
     draft = select(course, candidates(edit rng, rides), level.foresight)
     if required_topics.all(topic => draft.any(fact => fact.report.topic() == topic)) {
@@ -52,17 +61,46 @@ pub fn make(edit rng: Rng, level: Level) -> Made {
     shortest.sorted_by(fact => (fact.points[0].minute, fact.points[fact.points.size - 1].minute))
   puzzle = Puzzle.of(course, facts.map(fact => fact.report))
     else panic("a puzzle that a pupil can solve has one answer")
+  prove tells_of_a_race(course, shortest)
+  prove every rides: List<Ride> {
+    if fits(course, [], rides) and tells_of(rides, shortest) { tells_of(puzzle.answer, facts) }
+  } by {
+    prove tells_of(rides, facts)
+    prove fits(course, puzzle.reports, rides)
+    prove rides == puzzle.answer
+  }
+
+  prove tells_of(puzzle.answer, facts)
   Made { puzzle, facts }
+}
+
+spec fn tells_of(rides: [Ride], facts: [Fact]) -> Bool {
+  every fact in facts { is_strictly_true(fact.report, rides) }
+}
+
+spec fn tells_of_a_race(course: Course, facts: [Fact]) -> Bool {
+  any rides: List<Ride> { fits(course, [], rides) and tells_of(rides, facts) }
 }
 
 // Returns the race's facts in the order to try them, without any that repeat an earlier one.
 fn candidates(edit rng: Rng, rides: [Ride]) -> List<Fact> {
+  proved require every ride in rides { ride.size == rides[0].size and never_goes_back(ride) }
+  claim tells_of(rides, result)
+
   var ranked = List<(F64, Fact)>()
-  for fact in facts_of(rides) { ranked.push((rng.float() * cost(fact.report.topic()), fact)) }
+  for fact in facts_of(rides) {
+    invariant every entry in ranked { is_strictly_true(entry.1.report, rides) }
+
+    ranked.push((rng.float() * cost(fact.report.topic()), fact))
+  }
+
   ranked.sort_by(((rank, _)) => rank)
+  prove every entry in ranked { is_strictly_true(entry.1.report, rides) }
 
   var distinct = List<Fact>()
   for (_, fact) in ranked {
+    invariant tells_of(rides, distinct)
+
     if not distinct.any(earlier => repeats(fact, earlier)) { distinct.push(fact) }
   }
 
@@ -82,6 +120,10 @@ fn repeats(fact: Fact, earlier: Fact) -> Bool {
 // Adds facts until a pupil can draw the whole race, and then drops those that weren't needed. The
 // distances alone are enough, so the candidates don't run out.
 fn select(course: Course, candidates: [Fact], foresight: Size) -> List<Fact> {
+  claim every rides: List<Ride> {
+    if tells_of(rides, candidates) { tells_of(rides, result) }
+  }
+
   var chosen = List<Fact>()
   while not is_enough(course, chosen, foresight) { chosen.push(candidates[chosen.size]) }
   for index in reverse 0..chosen.size {

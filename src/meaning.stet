@@ -126,6 +126,42 @@ pub spec fn overtook_at(ride: [Int], other: [Int], mark: Int, km: Int) -> Bool {
         == (km - other[mark]) * (ride[mark + 1] - ride[mark]))
 }
 
+// `is_true` reads a report in the weakest way that a pupil might, which suits showing that no other
+// race fits. This reads it in the strictest, which is how it has to hold of the answer.
+pub spec fn is_strictly_true(said: Report, rides: [Ride]) -> Bool {
+  is_true(said, rides) and match said {
+    :solo(rider, deed) => did_strictly(deed, rides[rider])
+    :pair(rider, other, meeting) =>
+      rider != other and met_strictly(meeting, rides[rider], rides[other])
+  }
+}
+
+// A wait or a steady stretch lasted no longer than is said, and a change of pace was on the move.
+pub spec fn did_strictly(deed: Deed, ride: [Int]) -> Bool {
+  did(deed, ride) and match deed {
+    :reached(_, _) => true
+    :waited(span) | :kept_pace(span) => bends_at(ride, span.from) and bends_at(ride, span.to)
+    :waited_at(km, legs) => legs > 0
+      and every mark in 0..ride.size - legs - 1 { ride[mark] != km or ride[mark + legs + 1] != km }
+    :sped_up(mark) | :slowed(mark) => ride[mark - 1] < ride[mark] < ride[mark + 1]
+  }
+}
+
+// The line begins, ends or changes its slope on this mark.
+pub spec fn bends_at(ride: [Int], mark: Int) -> Bool {
+  mark <= 0 or mark >= ride.size - 1 or ride[mark + 1] - ride[mark] != ride[mark] - ride[mark - 1]
+}
+
+// A rider who led was in front, and two who rode side by side kept moving, and then parted.
+pub spec fn met_strictly(meeting: Meeting, ride: [Int], other: [Int]) -> Bool {
+  met(meeting, ride, other) and match meeting {
+    :led(_, km) => km > 0
+    :overtook_on(_) | :overtook_during(_) | :overtook_halfway(_) | :overtook_at(_) => true
+    :joined(span) => (span.to == ride.size - 1 or ride[span.to + 1] != other[span.to + 1])
+      and every leg in span.from..span.to { ride[leg] < ride[leg + 1] }
+  }
+}
+
 // Nobody is said to overtake a rider whom they never got ahead of, however close they came.
 pub proof fn catching_up_is_not_overtaking(ride: [Int], other: [Int], meeting: Meeting) {
   require ride.size == other.size, every mark in 0..ride.size { ride[mark] <= other[mark] }
