@@ -24,6 +24,11 @@ Options is cli.Cli {
 // A random seed is short enough to copy from a printed sheet.
 const random_seeds = 1_000_000
 
+// Nothing is saved or printed until a puzzle has passed its checks.
+claim before io.save(_, _, _) { maker.make returned _ }
+claim before io.write_stdout(_) { maker.make returned _ }
+claim never uses files except [io.make_folders, io.save]
+
 fn run(level: Level, seed: u64, folder: Path) {
   var rng = random.new(seed)
   made = maker.make(edit rng, level)

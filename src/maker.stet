@@ -3,7 +3,7 @@ import random { Rng }
 import ./facts { Fact, facts_of }
 import ./invent { invent_race, invent_speeds }
 import ./meaning { fits, is_strictly_true, never_goes_back, rules_forbid_going_back }
-import ./pupil { can_solve }
+import ./pupil { can_solve, pencil_in }
 import ./puzzle { Puzzle }
 import ./race { Course, Ride }
 import ./report { Topic }
@@ -42,6 +42,10 @@ table cost(topic: Topic) -> F64 {
 // Any change to what's drawn from `rng`, or to how it's used, gives old sheets' numbers new
 // puzzles.
 pub fn make(edit rng: Rng, level: Level) -> Made {
+  // A pupil can draw the answer from the reports, in the order that they're printed.
+  claim pencil_in(result.puzzle.course, result.puzzle.reports, level.foresight)
+    == result.puzzle.answer
+
   speeds = invent_speeds(edit rng, level.riding_speeds)
   course = Course { riders: level.riders, legs: level.legs, speeds }
   var drafts = List<List<Fact>>()
@@ -61,6 +65,10 @@ pub fn make(edit rng: Rng, level: Level) -> Made {
     shortest.sorted_by(fact => (fact.points[0].minute, fact.points[fact.points.size - 1].minute))
   puzzle = Puzzle.of(course, facts.map(fact => fact.report))
     else panic("a puzzle that a pupil can solve has one answer")
+  if pencil_in(course, puzzle.reports, level.foresight) != puzzle.answer {
+    panic("a pupil can solve the reports in any order")
+  }
+
   prove tells_of_a_race(course, shortest)
   prove every rides: List<Ride> {
     if fits(course, [], rides) and tells_of(rides, shortest) { tells_of(puzzle.answer, facts) }

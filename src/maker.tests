@@ -1,5 +1,4 @@
 import ./model
-import ./pupil { pencil_in }
 import ./report { Report }
 
 test "a puzzle's reports are true, in order, enough for a pupil, and all needed" {
