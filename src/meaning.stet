@@ -182,3 +182,20 @@ pub proof fn riding_alongside_is_not_overtaking(ride: [Int], other: [Int], leg: 
   claim not met(:overtook_during(leg), ride, other) and not met(:overtook_halfway(leg), ride, other)
   claim not met(:overtook_at(km), ride, other)
 }
+
+// A rider who catches up, rides alongside for a leg or more and then pulls ahead for good isn't
+// said to have overtaken, in any words, at any time or post in the whole race.
+pub proof fn pulling_ahead_later_is_not_overtaking(
+  ride: [Int],
+  other: [Int],
+  leg: Size,
+  meeting: Meeting,
+) {
+  require leg + 1 < ride.size, ride.size == other.size
+  require every mark in 0..leg { ride[mark] <= other[mark] }
+  require ride[leg] == other[leg], ride[leg + 1] == other[leg + 1]
+  require every mark in leg + 2..ride.size { ride[mark] >= other[mark] }
+  require meeting is not :led(_, _) | :joined(_)
+
+  claim not met(meeting, ride, other) and not met(meeting, other, ride)
+}
