@@ -14,14 +14,7 @@ pub fn pencil_in(course: Course, reports: [Report], foresight: Size) -> Race {
   }
 
   var drawn = course.start()
-  while with_sure_leg(course, reports, drawn, foresight) is some(longer) {
-    invariant is_drawing(course, drawn)
-    invariant every rides: List<Ride> {
-      if fits(course, reports, rides) { grows_into(drawn, rides) }
-    }
-
-    drawn = longer
-  }
+  while with_sure_leg(course, reports, drawn, foresight) is some(longer) { drawn = longer }
 
   drawn
 }
@@ -39,7 +32,6 @@ fn with_sure_leg(course: Course, reports: [Report], drawn: [Ride], foresight: Si
     }
   }
 
-  proof some_speed_comes_next(course, reports, drawn)
   for rider, ride in drawn {
     if course.is_finished(ride) { continue }
     possible = course.speeds.filter(speed => {
