@@ -244,6 +244,10 @@ fn check_ink(page: Picture) {
       }
       "text" => {
         expect shape.darkness("fill") > 128.0 and shape.number("font-size", 14.0) >= 10.0
+        expect page.shapes[..index].all(other => {
+          other.tag != "text" or other.at().apart(shape.at()) >= 10.0
+        })
+
         if shape.is_a("km") { expect shape.style.get("text-anchor") == "end" }
         if shape.is_a("minute") { expect shape.style.get("text-anchor") == "middle" }
       }

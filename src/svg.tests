@@ -162,8 +162,10 @@ fn points_of(tag: Str, attributes: Map<Text, Text>) -> List<Xy> {
   match (tag, attributes.keys().join(" ")[..]) {
     ("line", "x1 y1 x2 y2") | ("polyline", "points") | ("text", "x y") =>
       points_in(values.join(" "))
-    ("circle", "cx cy r") | ("rect", "x y width height rx") => points_in(values[..2].join(" "))
-    ("rect", "width height fill") => []  // the paper
+    ("circle", "cx cy r") if values[2].to_float() is some(radius) and 3.0 <= radius <= 9.0 =>
+      points_in(values[..2].join(" "))
+    ("rect", "x y width height rx") => points_in(values[..2].join(" "))
+    ("rect", "width height fill") if values[2] == "white" => []  // the paper
     else => panic("these tests can't read a {tag} with {attributes}")
   }
 }
