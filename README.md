@@ -30,18 +30,32 @@ It exits with 2 for a wrong option, and with 1 if it can't save or print.
 
 ## How sure it is
 
-**Checked for every puzzle, by a search that's proved right.** Nothing is saved unless these hold:
+**Checked for every puzzle, as it's made.** It's proved that nothing is saved until a puzzle has passed these checks, and that the search which makes the first three is right:
 
 - The answer keeps the rules: riders start at 0 km, use only the puzzle's speeds, change speed only at marked times, and never go backward.
 - Every report is true of the answer, with its whole numbers exact.
-- No other race fits the rules and the reports.
+- No other race fits the rules and the reports, even if each report is read as loosely as it can be.
+- A model of a pupil draws the whole answer from the reports.
 
-**Proved.** No report of overtaking is true of a rider who never gets ahead, or at any time or post where the two ride alongside each other.
+**Proved.**
 
-Those are about the reports as data, with the meanings in src/meaning.stet.
+- Every report is also true of the answer when it's read strictly. A wait, a steady stretch or a spell side by side is reported whole. Setting off and stopping aren't called speeding up and slowing down, and riders who stop together aren't said to ride side by side.
+- No report of overtaking is true of a rider who never gets ahead, or at any time or post where the two ride alongside each other, or of a rider whose only lead comes from riding alongside and then pulling ahead for good.
+- The model of a pupil never guesses: each leg that it draws is part of every race that fits.
 
-**Only tested:**
+**Where the proofs stop.** They're about the race and the reports as data, with the meanings in src/meaning.stet. They say nothing of the words or the pictures that are made from that data, or of whether the maker finishes.
 
-- The sentences say what the reports do, and a wait or a steady stretch is reported whole.
-- The pictures: the sheet's grid is blank, the key's lines and table show the answer, and each pin is on its report's moment.
-- The maker always finds a puzzle, and a model of a pupil can solve it from left to right without guessing.
+**Only tested.** For a few hundred seeds, `stet test --thorough` reads the two saved pages as a person would, by the words and the axes' numbers that are printed on them:
+
+- The sheet has all the rules, a blank numbered grid, and slopes that match their labels. Solving it from its words gives the lines on the key.
+- The key's names, table and winner agree with its lines, and the pin with each report's number is on the moment that the report describes.
+- The lines and words are on the paper, and the style sheet gives them ink.
+
+These are only tested too:
+
+- The maker always finds a puzzle that passes the checks.
+- A seed and a level go on making the same puzzle. The tests hold over 150 seeds to their puzzles, including the example above.
+- The model of a pupil thinks only as far ahead as the level allows.
+- The exit codes, and the rest of the rules in NOTES.md.
+
+**Not checked.** No test draws a page in a real viewer, so none would notice a sentence that's too wide for the paper. No real pupil has tried the levels.
