@@ -223,6 +223,19 @@ pub fn pins_on(key: Picture) -> List<Pin> {
   })
 }
 
+// Returns the dots that the needle ends on or runs through. With its rim, a dot reaches 5.25
+// pixels.
+pub fn Pin.dots_met(self, key: Picture) -> List<Xy> {
+  needle = List.filled_by(101, step => {
+    share = F64(step) / 100.0
+    Xy { x: @tip.x + share * (@head.x - @tip.x), y: @tip.y + share * (@head.y - @tip.y) }
+  })
+
+  key.all("circle", "dot")
+    .map(dot => dot.at())
+    .filter(dot => needle.any(at => at.apart(dot) < 5.25))
+}
+
 // Returns the words in the table's row that has this heading, each with its distance from the left.
 pub fn row_of(key: Picture, heading: Str) -> List<(F64, Text)> {
   start = key.saying(heading).at()
