@@ -223,7 +223,8 @@ fn check_pins(key: Picture, reports: [Report]) {
       mark.is_a(class) and ends.map(point => axes.place(point)) == places and mark.touches(pin.tip)
     }) else panic("pin {pin.number} isn't on a {class} at {places}")
 
-    marks.remove(found)
+    own = marks.remove(found)
+    expect pin.is_clearly_on(own, key)
 
     // A head is 9 pixels from its middle to its edge.
     expect pins[..index].all(other => pin.head.apart(other.head) >= 18.0)

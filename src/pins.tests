@@ -1,7 +1,11 @@
 import random
-import ./facts { Point }
+import ./commentary { Commentary }
+import ./facts { Point, facts_of }
+import ./invent { invent_race, invent_speeds }
 import ./maker { Level }
 import ./race { Course }
+import ./reader { pins_on }
+import ./svg
 
 test "each pin marks its report's place, and no head covers another" {
   var rng = random.new(each(0..8))
@@ -40,4 +44,27 @@ test "a pin is drawn from its moment to its report's number" {
   [_, first, second] = drawn.split_text("<line class='needle' ").list() else panic("two needles")
   expect first.starts_with("x1='320' y1='485'") and first.contains(">1</text>")
   expect second.starts_with("x1='556' y1='391'") and second.contains(">2</text>")
+}
+
+// A puzzle reports only a few of its race's moments, so its key is seldom as crowded as this.
+test "with a dot on every moment of a race, each pin still leads to its own mark" (seed: u32) {
+  var rng = random.new(seed)
+  course = Course { riders: 3, legs: 6, speeds: invent_speeds(edit rng, 3) }
+  rides = invent_race(edit rng, course)
+  everything = facts_of(rides)
+  var facts =
+    rng.sample(everything.filter(fact => fact.points.size > 1 and fact.report.topic() != :gap), 2)
+  facts.append(rng.sample(everything.filter(fact => fact.report.topic() == :gap), 1))
+  for fact in everything {
+    if fact.points.size == 1 and not facts.any(other => other.points == fact.points) {
+      facts.push(fact)
+    }
+  }
+
+  layers = draw_pins(Grid.for_race(course, rides), rides, facts)
+  told = Commentary { names: [], lines: ["A report."] }
+  key = svg.open(sheet.page("Key", "Puzzle", Html.join([layers.under, layers.over]), told))
+  marks = key.all("polyline", "band") + key.all("polyline", "bracket") + key.all("circle", "dot")
+  expect marks.size == facts.size
+  for index, pin in pins_on(key) { expect pin.is_clearly_on(marks[index], key) }
 }

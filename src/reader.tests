@@ -236,6 +236,22 @@ pub fn Pin.dots_met(self, key: Picture) -> List<Xy> {
     .filter(dot => needle.any(at => at.apart(dot) < 5.25))
 }
 
+// Whether someone who follows the needle arrives at this mark, and not at another report's. It
+// meets no other dot, and if a band has a leg to itself, it doesn't end on another band's line.
+pub fn Pin.is_clearly_on(self, mark: Shape, key: Picture) -> Bool {
+  if not mark.touches(@tip) { return false }
+  if not @dots_met(key).all(dot => mark.is_a("dot") and dot == mark.at()) { return false }
+  if not mark.is_a("band") { return true }
+  others = key.all("polyline", "band").filter(band => band != mark)
+  has_own_leg = any end in 1..mark.points.size {
+    not others.any(
+      band => band.points.has(mark.points[end - 1]) and band.points.has(mark.points[end])
+    )
+  }
+
+  not (has_own_leg and others.any(band => band.touches(@tip)))
+}
+
 // Returns the words in the table's row that has this heading, each with its distance from the left.
 pub fn row_of(key: Picture, heading: Str) -> List<(F64, Text)> {
   start = key.saying(heading).at()
