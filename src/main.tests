@@ -334,3 +334,7 @@ test "a pin keeps off another report's dot" with scenarios {
     expect pins_on(key)[number - 1].dots_met(key).size == own_dots
   })
 }
+
+test "the pages are right when two overtakings are only 20 seconds apart" with scenarios {
+  with_tool(() => check_handout(make_handout(:medium, 336), :medium, 336))
+}

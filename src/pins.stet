@@ -16,14 +16,20 @@ data Pin { shape: Shape, outline: List<Spot>, tip: Spot, head: Spot }
 pub data Layers { under: Html, over: Html }
 
 const head_radius = 9.0
+const dot_radius = 4.5
 const needle_lengths = [24.0, 34.0, 46.0, 60.0, 78.0]
 const needle_directions = 24
+
+// How far a tip may be along one leg of a band, or up a bracket.
+const tip_shares = [0.05, 0.2, 0.35, 0.5, 0.65, 0.8, 0.95]
 
 pub fn draw_pins(grid: Grid, rides: [Ride], facts: [Fact]) -> Layers {
   var under = List<Html>(), over = List<Html>(), heads = List<Html>()
   for index, pin in place_pins(grid, rides, facts) {
     match pin.shape {
-      :dot => over.push("<circle class='dot' cx='{px(pin.tip.x)}' cy='{px(pin.tip.y)}' r='4.5'/>\n")
+      :dot => over.push(
+        "<circle class='dot' cx='{px(pin.tip.x)}' cy='{px(pin.tip.y)}' r='{dot_radius}'/>\n"
+      )
       :band => under.push(polyline("band", pin.outline))
       :bracket => over.push(polyline("bracket", pin.outline))
     }
@@ -38,6 +44,12 @@ fn place_pins(grid: Grid, rides: [Ride], facts: [Fact]) -> List<Pin> {
   var pins = facts.map(fact => outline(grid, fact))
   lines = rides.map(ride => grid.along(ride)) + pins.map(pin => pin.outline)
 
+  for index in 0..pins.size {
+    tip = clearest_tip(pins[index], pins[..index] + pins[index + 1..])
+    pins[index].tip = tip
+    pins[index].head = tip
+  }
+
   // The second round lets the first heads make way for the later ones.
   for _ in 0..2 {
     for index in 0..pins.size {
@@ -51,7 +63,7 @@ fn place_pins(grid: Grid, rides: [Ride], facts: [Fact]) -> List<Pin> {
   pins
 }
 
-// Returns the fact's pin, with its head still on its tip.
+// Returns the fact's pin, as if it were the only one, with its head still on its tip.
 fn outline(grid: Grid, fact: Fact) -> Pin {
   spots = fact.points.map(point => grid.spot(point))
   if spots is [spot] {
@@ -73,6 +85,37 @@ fn outline(grid: Grid, fact: Fact) -> Pin {
   Pin { shape: :bracket, outline: [spots[0], low, high, spots[1]], tip, head: tip }
 }
 
+// Returns a place on the pin's own mark that won't be taken for another's, near its tip if it can.
+fn clearest_tip(pin: Pin, others: [Pin]) -> Spot {
+  spots = match pin.shape {
+    :dot => return pin.tip
+    :band => pin.outline[..]
+    :bracket => pin.outline[1..3]
+  }
+
+  var tips = List<Spot>()
+  for index in 1..spots.size {
+    for share in tip_shares { tips.push(part_way(spots[index - 1], spots[index], share)) }
+  }
+
+  tips.min_by(tip => apart(tip, pin.tip) + others.sum(other => confusion(tip, other)))
+    else panic("a band or a bracket has some length")
+}
+
+// Scores how much a tip seems to be on another pin's mark. A dot is worst, since it's drawn on top.
+fn confusion(tip: Spot, other: Pin) -> F64 {
+  if other.shape == :dot {
+    return 500.0 * shortfall(apart(tip, other.tip), 2.0 * dot_radius)
+  }
+
+  var room = F64.infinity()
+  for index in 1..other.outline.size {
+    room = min(room, apart_from_segment(tip, other.outline[index - 1], other.outline[index]))
+  }
+
+  50.0 * shortfall(room, 8.0)
+}
+
 // Returns the places for a head that don't cover the axes' numbers or the riders' names.
 fn places_around(grid: Grid, tip: Spot) -> List<Spot> {
   var places = List<Spot>()
@@ -87,8 +130,8 @@ fn places_around(grid: Grid, tip: Spot) -> List<Spot> {
   places.filter(place => grid.holds(place, head_radius))
 }
 
-// Scores a place for a head, where lower is better. Covering another pin is worst, then covering a
-// line, and then a long needle.
+// Scores a place for a head, where lower is better. Running through a dot is worst, then covering
+// another pin, then covering a line, and then a long needle.
 fn crowding(head: Spot, tip: Spot, others: [Pin], lines: [List<Spot>]) -> F64 {
   var score = apart(head, tip)
   for other in others {
@@ -96,6 +139,9 @@ fn crowding(head: Spot, tip: Spot, others: [Pin], lines: [List<Spot>]) -> F64 {
     score += 20.0 * shortfall(apart_from_segment(head, other.tip, other.head), head_radius + 5.0)
     score += 20.0 * shortfall(apart_from_segment(other.head, tip, head), head_radius + 5.0)
     score += 5.0 * shortfall(apart_from_segment(other.tip, tip, head), 6.0)
+    if other.shape == :dot {
+      score += 1000.0 * shortfall(apart_from_segment(other.tip, tip, head), dot_radius + 2.0)
+    }
   }
 
   for spots in lines {

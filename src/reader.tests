@@ -223,8 +223,10 @@ pub fn pins_on(key: Picture) -> List<Pin> {
   })
 }
 
-// Returns the dots that the needle ends on or runs through. With its rim, a dot reaches 5.25
-// pixels.
+// From a dot's middle to the outside of its rim.
+const dot_reach = 5.25
+
+// Returns the dots that the needle ends on or runs through.
 pub fn Pin.dots_met(self, key: Picture) -> List<Xy> {
   needle = List.filled_by(101, step => {
     share = F64(step) / 100.0
@@ -233,14 +235,19 @@ pub fn Pin.dots_met(self, key: Picture) -> List<Xy> {
 
   key.all("circle", "dot")
     .map(dot => dot.at())
-    .filter(dot => needle.any(at => at.apart(dot) < 5.25))
+    .filter(dot => needle.any(at => at.apart(dot) < dot_reach))
 }
 
 // Whether someone who follows the needle arrives at this mark, and not at another report's. It
 // meets no other dot, and if a band has a leg to itself, it doesn't end on another band's line.
 pub fn Pin.is_clearly_on(self, mark: Shape, key: Picture) -> Bool {
   if not mark.touches(@tip) { return false }
-  if not @dots_met(key).all(dot => mark.is_a("dot") and dot == mark.at()) { return false }
+  for dot in @dots_met(key) {
+    // Two overtakings may be so close that their dots overlap. Each head is then on its own side.
+    if not mark.is_a("dot") or dot.apart(@tip) >= dot_reach { return false }
+    if @head.apart(dot) < @head.apart(@tip) { return false }
+  }
+
   if not mark.is_a("band") { return true }
   others = key.all("polyline", "band").filter(band => band != mark)
   has_own_leg = any end in 1..mark.points.size {
