@@ -321,20 +321,15 @@ test "the pages are right for every kind of report, a tie for second place and a
   expect kinds.size == 12 and has_tie and most_reports == 15
 }
 
-test "a pin keeps off another report's dot" with scenarios {
-  crowded: List<(Level, u64, Int, Size)> = [
-    (:easy, 4, 1, 0),     // A rider is overtaken during a wait.
-    (:hard, 35, 1, 0),    // Two who are side by side overtake the third.
-    (:hard, 878, 5, 0),   // An overtaking comes just after a gap.
-    (:hard, 447, 13, 1),  // Two riders finish 1 km apart.
+test "the pages are right where one report's mark is close to another's" with scenarios {
+  crowded: List<(Level, u64)> = [
+    (:easy, 4),      // A rider is overtaken during a wait.
+    (:hard, 35),     // Two who are side by side overtake the third.
+    (:hard, 878),    // An overtaking comes just after a gap.
+    (:hard, 447),    // Two riders finish 1 km apart.
+    (:medium, 14),   // A steady stretch ends side by side.
+    (:medium, 336),  // Two overtakings are 20 seconds apart.
   ]
-  (level, seed, number, own_dots) = crowded[each(0..crowded.size)]
-  with_tool(() => {
-    key = make_handout(level, seed).key
-    expect pins_on(key)[number - 1].dots_met(key).size == own_dots
-  })
-}
-
-test "the pages are right when two overtakings are only 20 seconds apart" with scenarios {
-  with_tool(() => check_handout(make_handout(:medium, 336), :medium, 336))
+  (level, seed) = crowded[each(0..crowded.size)]
+  with_tool(() => check_handout(make_handout(level, seed), level, seed))
 }

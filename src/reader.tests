@@ -227,7 +227,7 @@ pub fn pins_on(key: Picture) -> List<Pin> {
 const dot_reach = 5.25
 
 // Returns the dots that the needle ends on or runs through.
-pub fn Pin.dots_met(self, key: Picture) -> List<Xy> {
+fn Pin.dots_met(self, key: Picture) -> List<Xy> {
   needle = List.filled_by(101, step => {
     share = F64(step) / 100.0
     Xy { x: @tip.x + share * (@head.x - @tip.x), y: @tip.y + share * (@head.y - @tip.y) }
