@@ -35,7 +35,7 @@ pub fn commentate(edit rng: Rng, puzzle: Puzzle) -> Commentary {
   names = rng.sample(rider_names, puzzle.course.riders).sorted()
   var lines = List<Text>(), next_excuse = rng.below(excuses.size)
   for said in puzzle.reports {
-    is_plain = rng.chance(0.5)
+    is_plain = rng.float() < 0.5
     excuse = excuses[next_excuse % excuses.size]
     if said.topic() == :wait { next_excuse += 1 }
     lines.push(match said {

@@ -32,9 +32,9 @@ fn invent_ride(edit rng: Rng, course: Course) -> Ride {
     invariant keeps_rules(course, ride)
 
     left = course.legs + 1 - ride.size
-    length = min(if rng.chance(0.3) { 2 } else { 1 }, left)
+    length = min(if rng.float() < 0.3 { 2 } else { 1 }, left)
     choices = course.speeds.filter(speed => speed != previous and (speed > 0 or length < left))
-    speed = rng.choice(choices) else panic("a course has at least two riding speeds")
+    speed = choices[rng.below(choices.size)]
     for _ in 0..length { ride.push(distance(ride) + speed) }
     previous = speed
   }

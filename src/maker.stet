@@ -40,7 +40,8 @@ table cost(topic: Topic) -> F64 {
 }
 
 // Any change to what's drawn from `rng`, or to how it's used, gives old sheets' numbers new
-// puzzles.
+// puzzles. So use only the draws that `random` keeps the same between releases, such as `below`,
+// `float` and `sample`, and not `chance` or `choice`.
 pub fn make(edit rng: Rng, level: Level) -> Made {
   // A pupil can draw the answer from the reports, in the order that they're printed.
   claim pencil_in(result.puzzle.course, result.puzzle.reports, level.foresight)
