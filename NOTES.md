@@ -1,8 +1,10 @@
 # Notes
 
 ## Open questions about the spec
-- **Is it overtaking to catch up, ride alongside for a while, and then pull ahead?** Here it isn't. An overtaking is one moment, with the passer behind just before it and ahead just after it. The sheet says so.
+- **Is it overtaking to catch up, ride alongside for a while, and then pull ahead?** Here it isn't. An overtaking is one moment, with the passer behind just before it and ahead just after it. The sheet says so. A pupil who counts it anyway finds a second graph in up to 5% of puzzles, such as easy 34.
 - **Does the race have a finish line?** Here it doesn't. It lasts a fixed time, so that every line crosses the whole grid, and whoever gets furthest wins.
+- **Should "Still behind at minute 20" lose its "Still"?** It means only that the rider was behind at that minute. In about 1 puzzle in 11 they were ahead 10 minutes earlier (easy 3), so a pupil who takes it for "behind all along" gets stuck. It stays, since rewording changes what old numbers print (rule 8).
+- **Should the sheet explain "pedalled at one steady speed" and "caught up"?** Here they have their everyday senses: the rider was moving, and came from behind. A pupil who counts "stopped" as a steady speed (easy 35), or any riding level as catching up (medium 47), finds a second graph in up to 10% of puzzles.
 
 ## Rules that must always hold
 1. Exactly one graph fits the reports and the printed speeds, and it's the one on the key.
@@ -10,7 +12,7 @@
 3. Riders start together at 0 km, use only the printed speeds, change speed only at marked times, and never go backward.
 4. Every time and distance that's mentioned is a whole number, and exact: nothing is rounded.
 5. Catching up and riding alongside someone is never reported as overtaking.
-6. The key pins each report to the moment that it describes, and the pupil's grid is blank.
+6. The key pins each report to the moment that it describes, and to no other moment's dot. The pupil's grid is blank.
 7. A pupil can work the graph out from left to right, without guessing.
 8. A seed and a level always make the same puzzle, in later versions too, so that the number on a printed sheet gets its key again.
 
@@ -22,4 +24,5 @@
 - An overtaking between marks is given by its minute only if that's halfway, and by its post only if that's a whole kilometre. One that isn't halfway may be given by the marks on either side.
 - "Sped up" and "slowed down" are never said of setting off or stopping, and riders who stop together aren't said to ride side by side.
 - Speeds are from 1 to 6 km in 10 minutes, and each is at least a third faster than the one before. Nobody rests in the first or the last 10 minutes, though the answer is the only one without knowing that.
+- Bands on the key may overlap or meet end to end. A band's pin points to a leg that no other band covers, if it has one. Two overtakings a few seconds apart have overlapping dots, each with its pin on its own side.
 - Making a puzzle again replaces its two files.

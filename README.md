@@ -13,7 +13,7 @@ A maker of puzzles for pupils who are learning to read graphs. They get a blank 
     stet build -o tmp/bicycle-race
     tmp/bicycle-race --level easy --seed 7 --out tmp/monday
 
-That prints the puzzle above, and saves two A4 pages in tmp/monday:
+That prints the puzzle above, and saves two A4 pages in tmp/monday. On US Letter paper, scale them to fit, or a browser prints each on two sheets.
 
 - **race-easy-7-sheet.svg** is for the pupil. It has the rules, the reports, the blank grid and the slope of each speed.
 - **race-easy-7-key.svg** has every rider's line and a table of distances. Each report's number is pinned to a dot for a moment, a band for something that lasted, or a bracket for a gap.
@@ -30,25 +30,25 @@ It exits with 2 for a wrong option, and with 1 if it can't save or print.
 
 ## How sure it is
 
-**Checked for every puzzle, as it's made.** It's proved that nothing is saved until a puzzle has passed these checks, and that the search which makes the first three is right:
+**Checked for every puzzle, as it's made.** It's proved that nothing is saved until a puzzle has passed these checks, and that the checks can't pass a puzzle wrongly:
 
 - The answer keeps the rules: riders start at 0 km, use only the puzzle's speeds, change speed only at marked times, and never go backward.
 - Every report is true of the answer, with its whole numbers exact.
-- No other race fits the rules and the reports, even if each report is read as loosely as it can be.
+- No other race fits the rules and the reports, even if a wait, a steady stretch or a spell side by side may have lasted longer than is said, and setting off or stopping counts as a change of pace.
 - A model of a pupil draws the whole answer from the reports.
 
 **Proved.**
 
-- Every report is also true of the answer when it's read strictly. A wait, a steady stretch or a spell side by side is reported whole. Setting off and stopping aren't called speeding up and slowing down, and riders who stop together aren't said to ride side by side.
+- A wait, a steady stretch or a spell side by side is reported whole. Setting off and stopping aren't called speeding up and slowing down, and riders who stop together aren't said to ride side by side.
 - No report of overtaking is true of a rider who never gets ahead, or at any time or post where the two ride alongside each other, or of a rider whose only lead comes from riding alongside and then pulling ahead for good.
 - The model of a pupil never guesses: each leg that it draws is part of every race that fits.
 
-**Where the proofs stop.** They're about the race and the reports as data, with the meanings in src/meaning.stet. They say nothing of the words or the pictures that are made from that data, or of whether the maker finishes.
+**Where the proofs stop.** They're about the race and the reports as data, with the meanings in src/meaning.stet. They say nothing of the words or the pictures that are made from that data, or of whether the maker finishes. A pupil who gives the words other meanings may find a second graph, or none. The questions at the top of NOTES.md have examples.
 
 **Only tested.** For a few hundred seeds, `stet test --thorough` reads the two saved pages as a person would, by the words and the axes' numbers that are printed on them:
 
 - The sheet has all the rules, a blank numbered grid, and slopes that match their labels. Solving it from its words gives the lines on the key.
-- The key's names, table and winner agree with its lines, and the pin with each report's number is on the moment that the report describes.
+- The key's names, table and winner agree with its lines, and the pin with each report's number is on the moment that the report describes, clear of other moments' dots.
 - The lines and words are on the paper, and the style sheet gives them ink.
 
 These are only tested too:

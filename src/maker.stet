@@ -20,7 +20,7 @@ pub type Made { pub readonly puzzle: Puzzle, pub readonly facts: List<Fact> }
   // So the pin with a report's number is made from that report's fact.
   claim @facts.map(fact => fact.report) == @puzzle.reports
 
-  // However strictly a pupil reads a report, it's true of the answer.
+  // Each report is true of the answer in its strict sense too, so a wait is reported whole.
   claim every said in @puzzle.reports { is_strictly_true(said, @puzzle.answer) }
 
 // The puzzle with the fewest reports is chosen from this many.

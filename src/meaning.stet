@@ -126,8 +126,8 @@ pub spec fn overtook_at(ride: [Int], other: [Int], mark: Int, km: Int) -> Bool {
         == (km - other[mark]) * (ride[mark + 1] - ride[mark]))
 }
 
-// `is_true` reads a report in the weakest way that a pupil might, which suits showing that no other
-// race fits. This reads it in the strictest, which is how it has to hold of the answer.
+// `is_true` reads a report loosely, which suits showing that no other race fits. This reads it
+// strictly, which is how it has to hold of the answer.
 pub spec fn is_strictly_true(said: Report, rides: [Ride]) -> Bool {
   is_true(said, rides) and match said {
     :solo(rider, deed) => did_strictly(deed, rides[rider])

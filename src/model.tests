@@ -70,7 +70,7 @@ pub fn is_true(report: Report, race: [List<Int>]) -> Bool {
   }
 }
 
-// Returns the ticks that a report describes, by the
+// Returns the ticks that a report describes.
 pub fn ticks_described(said: Report, race: [List<Int>]) -> List<Int> {
   match said {
     :solo(_, :reached(mark, _) | :sped_up(mark) | :slowed(mark)) => [mark * 60]

@@ -1,8 +1,7 @@
 // What a reporter can say, and which drawings agree with it.
 //
-// Each report is read in the weakest way that a pupil might read it. "Waited from minute 20 to 30"
-// allows a longer wait, for instance. A graph that's the only one under this reading is then the
-// only one under any stricter reading too.
+// Each report is read loosely. "Waited from minute 20 to 30" allows a longer wait, for instance. A
+// graph that's the only one under this reading is then the only one under any stricter reading too.
 import ./meaning { begins, did, grows_into, is_drawing, is_true, met, never_goes_back }
 import ./race { Course, Ride, distance, speed_in }
 
