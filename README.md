@@ -34,7 +34,7 @@ It exits with 2 for a wrong option, and with 1 if it can't save or print.
 
 - The answer keeps the rules: riders start at 0 km, use only the puzzle's speeds, change speed only at marked times, and never go backward.
 - Every report is true of the answer, with its whole numbers exact.
-- No other race fits the rules and the reports, even if a wait, a steady stretch or a spell side by side may have lasted longer than is said, and setting off or stopping counts as a change of pace.
+- No other race fits the rules and the reports, even if a wait, a steady stretch or a spell side by side may have ended later than is said, and setting off or stopping counts as a change of pace.
 - A model of a pupil draws the whole answer from the reports.
 
 **Proved.**
