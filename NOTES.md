@@ -1,9 +1,7 @@
 # Notes
 
 ## Open questions about the spec
-- **Is it overtaking to catch up, ride alongside for a while, and then pull ahead?** Here it isn't. An overtaking is one moment, with the passer behind just before it and ahead just after it. The sheet says so. A pupil who counts it anyway finds a second graph in up to 5% of puzzles, such as easy 34.
-- **Does the race have a finish line?** Here it doesn't. It lasts a fixed time, so that every line crosses the whole grid, and whoever gets furthest wins.
-- **Should "Still behind at minute 20" lose its "Still"?** It means only that the rider was behind at that minute. In about 1 puzzle in 11 they were ahead 10 minutes earlier (easy 3), so a pupil who takes it for "behind all along" gets stuck. It stays, since rewording changes what old numbers print (rule 8).
+- **Should "Still behind at minute 20" lose its "Still"?** It means only that the rider was behind at that minute. In about 1 puzzle in 11 they were ahead 10 minutes earlier (easy 3), so a pupil who takes it for "behind all along" gets stuck. Rule 8 allows new words.
 - **Should the sheet explain "pedalled at one steady speed" and "caught up"?** Here they have their everyday senses: the rider was moving, and came from behind. A pupil who counts "stopped" as a steady speed (easy 35), or any riding level as catching up (medium 47), finds a second graph in up to 10% of puzzles.
 
 ## Rules that must always hold
@@ -11,12 +9,13 @@
 2. Every report is true of the graph on the key.
 3. Riders start together at 0 km, use only the printed speeds, change speed only at marked times, and never go backward.
 4. Every time and distance that's mentioned is a whole number, and exact: nothing is rounded.
-5. Catching up and riding alongside someone is never reported as overtaking.
+5. Catching up and riding alongside someone is never reported as overtaking, even if the rider then pulls ahead. An overtaking is one moment, with the passer behind just before it and ahead just after it.
 6. The key pins each report to the moment that it describes, and to no other moment's dot. The pupil's grid is blank.
 7. A pupil can work the graph out from left to right, without guessing.
-8. A seed and a level always make the same puzzle, in later versions too, so that the number on a printed sheet gets its key again.
+8. A seed and a level always make the same puzzle, in later versions too, so that an old sheet gets a key that's right for it. They keep their riders' names, speeds, graph, and numbered reports with their meanings. The wording may change.
 
 ## Other rules
+- The race lasts a fixed time, and has no finish line. Whoever gets furthest wins.
 - Every puzzle reports at least one overtaking, one wait and one gap, and has a single winner.
 - The model of a pupil needs every report. A sharper solver may find one to spare.
 - Reports are listed in the order that things happened, though a pupil doesn't need to use that. Nor do they need to use the grid's height, which is the next multiple of 5 km above the winner.
