@@ -105,34 +105,62 @@ fn mark_of(minute: Int) -> Size {
   minute / 10
 }
 
-// Works out what a sentence says from its words alone, as a pupil has to.
+const punctuation = ascii_set(",.!")
+
+// Returns the sentence with @ for each name and # for each whole number. It leaves off the bell
+// before an overtaking and the excuse after a wait, which say nothing of the graph.
+fn wording_of(sentence: Str, names: [Text]) -> Text {
+  var wording = sentence.words()
+    .map(word => {
+      bare = word.trim_chars(punctuation)
+      if names.any(name => name == bare) { return word.replace(bare, "@") }
+      if bare.to_int() is none { copy word } else { word.replace(bare, "#") }
+    })
+    .join(" ")
+
+  if wording.starts_with("@ waited ") { wording = "{wording.cut_last(',').0}." }
+  wording.trim_prefix("With a ring of the bell, ")
+}
+
+// Works out what a sentence says from its words alone, as a pupil has to. A pupil takes every word
+// as a clue, so this knows only whole wordings. Add one only if it says no more than its report:
+// nothing about other times, as "still" would, or other riders, as a bare "was ahead" would.
 pub fn read_back(sentence: Str, names: [Text]) -> Report {
-  words = sentence.words().map(word => word.trim_chars(ascii_set(",.!")))
+  words = sentence.words().map(word => word.trim_chars(punctuation))
   who = words.filter_map(word => names.find_where(name => name == word))
   numbers = words.filter_map(word => word.to_int())
 
   // A fraction would be a word that has a digit and isn't a whole number.
   expect words.count(word => word.bytes.any(byte => byte.is_digit())) == numbers.size
-  match (who[..], numbers[..]) {
-    ([a], [t, km]) if words.has("covered") or words.has("spotted") =>
+  match (wording_of(sentence, names)[..], who[..], numbers[..]) {
+    ("After # minutes, @ had covered # km.", [a], [t, km]) => :solo(a, :reached(mark_of(t), km))
+    ("At minute #, @ was spotted at the # km post.", [a], [t, km]) =>
       :solo(a, :reached(mark_of(t), km))
-    ([a], [t, u]) if sentence.contains("waited from") => :solo(a, :waited(span_of(t, u)))
-    ([a], [km, t]) if sentence.contains("waited at") => :solo(a, :waited_at(km, mark_of(t)))
-    ([a], [t, u]) if words.has("steady") => :solo(a, :kept_pace(span_of(t, u)))
-    ([a], [t]) if words.has("sped") => :solo(a, :sped_up(mark_of(t)))
-    ([a], [t]) if words.has("slowed") => :solo(a, :slowed(mark_of(t)))
-    ([a, b], [t, km]) if sentence.contains("km ahead of") => :pair(a, b, :led(mark_of(t), km))
-    ([a, b], [t, km]) if words.has("trailing") => :pair(b, a, :led(mark_of(t), km))
-    ([a, b], [km]) if words.has("overtook") and words.has("post") => :pair(a, b, :overtook_at(km))
-    ([a, b], [t]) if words.has("overtook") and t % 10 == 5 =>
+    ("@ waited from minute # to minute #.", [a], [t, u]) => :solo(a, :waited(span_of(t, u)))
+    ("@ waited at the # km post for # minutes.", [a], [km, t]) =>
+      :solo(a, :waited_at(km, mark_of(t)))
+    ("From minute # to minute #, @ pedalled along at one steady speed.", [a], [t, u]) =>
+      :solo(a, :kept_pace(span_of(t, u)))
+    ("@ sped up at minute #." | "At minute #, @ found fresh legs and sped up.", [a], [t]) =>
+      :solo(a, :sped_up(mark_of(t)))
+    ("@ slowed down at minute #." | "At minute #, @ ran out of puff and slowed down.", [a], [t]) =>
+      :solo(a, :slowed(mark_of(t)))
+    ("At minute #, @ was # km ahead of @.", [a, b], [t, km]) => :pair(a, b, :led(mark_of(t), km))
+    ("At minute #, @ was trailing @ by # km.", [a, b], [t, km]) => :pair(b, a, :led(mark_of(t), km))
+    ("@ overtook @ right at the # km post!", [a, b], [km]) => :pair(a, b, :overtook_at(km))
+    ("@ overtook @ at minute #!", [a, b], [t]) if t % 10 == 5 =>
       :pair(a, b, :overtook_halfway(mark_of(t - 5)))
-    ([a, b], [t]) if words.has("overtook") => :pair(a, b, :overtook_on(mark_of(t)))
-    ([a, b], [t, u]) if words.has("overtook") and u == t + 10 =>
-      :pair(a, b, :overtook_during(mark_of(t)))
-    ([a, b], [t]) if sentence.contains("side by side from the start") =>
+    ("@ overtook @ at minute #!", [a, b], [t]) => :pair(a, b, :overtook_on(mark_of(t)))
+    ("@ overtook @, going from behind at minute # to ahead at minute #!", [a, b], [t, u])
+      if u == t + 10 => :pair(a, b, :overtook_during(mark_of(t)))
+    ("@ and @ rode side by side from the start until minute #.", [a, b], [t]) =>
       :pair(a, b, :joined(span_of(0, t)))
-    ([a, b], [t, u]) if sentence.contains("caught up") => :pair(a, b, :joined(span_of(t, u)))
-    else => panic("a pupil can't read this: {sentence}")
+    (
+      "@ caught up with @ at minute #, and they rode side by side until minute #.",
+      [a, b],
+      [t, u],
+    ) => :pair(a, b, :joined(span_of(t, u)))
+    else => panic("a pupil can't be sure what this means: {sentence}")
   }
 }
 
