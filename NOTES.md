@@ -1,7 +1,6 @@
 # Notes
 
 ## Open questions about the spec
-- **Should "Still behind at minute 20" lose its "Still"?** It means only that the rider was behind at that minute. In about 1 puzzle in 11 they were ahead 10 minutes earlier (easy 3), so a pupil who takes it for "behind all along" gets stuck. Rule 8 allows new words.
 - **Should the sheet explain "pedalled at one steady speed" and "caught up"?** Here they have their everyday senses: the rider was moving, and came from behind. A pupil who counts "stopped" as a steady speed (easy 35), or any riding level as catching up (medium 47), finds a second graph in up to 10% of puzzles.
 
 ## Rules that must always hold

@@ -73,7 +73,7 @@ fn tell_meeting(meeting: Meeting, name: Str, other: Str, is_plain: Bool) -> Text
     :overtook_on(mark) => "{flourish}{name} overtook {other} at minute {minute_of(mark)}!"
     :overtook_halfway(leg) =>
       "{flourish}{name} overtook {other} at minute {minute_of(leg) + leg_minutes / 2}!"
-    :overtook_during(leg) => "Still behind at minute {minute_of(leg)}, {name} overtook {other} and was ahead at minute {minute_of(leg + 1)}!"
+    :overtook_during(leg) => "{name} overtook {other}, going from behind at minute {minute_of(leg)} to ahead at minute {minute_of(leg + 1)}!"
     :overtook_at(km) => "{flourish}{name} overtook {other} right at the {km} km post!"
     :joined(span) if span.from == 0 =>
       "{name} and {other} rode side by side from the start until minute {minute_of(span.to)}."

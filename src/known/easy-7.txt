@@ -10,6 +10,6 @@ The only speeds are: stopped, 3 km in 10 minutes, 5 km in 10 minutes.
 
  1. At minute 10, Lena was 2 km ahead of Pia.
  2. Lena waited at the 5 km post for 20 minutes, letting some ducks cross.
- 3. Still behind at minute 20, Pia overtook Lena and was ahead at minute 30!
+ 3. Pia overtook Lena, going from behind at minute 20 to ahead at minute 30!
  4. Pia sped up at minute 30.
  5. At minute 40, Lena was trailing Pia by 3 km.
