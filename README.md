@@ -49,7 +49,7 @@ It exits with 2 for a wrong option, and with 1 if it can't save or print.
 
 - The sheet has all the rules, a blank numbered grid, and slopes that match their labels. Solving it from its words gives the lines on the key.
 - The key's names, table and winner agree with its lines, and the pin with each report's number is on the moment that the report describes, clear of other moments' dots.
-- The lines and words are on the paper, and the style sheet gives them ink.
+- The lines and words are on the paper, the rules and the key's table are inside their panels, and the style sheet gives them ink. A sentence's width is a cautious estimate, from its letters and its type size.
 
 These are only tested too:
 
@@ -58,4 +58,4 @@ These are only tested too:
 - The model of a pupil thinks only as far ahead as the level allows.
 - The exit codes, and the rest of the rules in NOTES.md.
 
-**Not checked.** No test draws a page in a real viewer, so none would notice a sentence that's too wide for the paper. No real pupil has tried the levels.
+**Not checked.** No test draws a page in a real viewer, so none would notice if a viewer put in a typeface much wider than Arial. No real pupil has tried the levels.

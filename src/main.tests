@@ -5,7 +5,7 @@ import ./pupil { pencil_in }
 import ./puzzle { Puzzle }
 import ./reader { Place, axes_of, pins_on, read_sheet, rides_on, row_of, sentences_on, slopes_on }
 import ./report { Report }
-import ./svg { Picture }
+import ./svg { Area, Picture, Shape }
 
 fn with_tool(scene: fn()) {
   scenarios.run(main, autostart: false, files: [("taken", "a file")], scene)
@@ -86,7 +86,7 @@ const known_puzzles = embed "known/"
 
 test "a number and a level make the puzzle that they always have" with scenarios {
   with_tool(() => {
-    expect known_puzzles.size == 5
+    expect known_puzzles.size == 6
     (file, printed) = known_puzzles[each(0..known_puzzles.size)]
     (level, some(seed)) = file.trim_suffix(".txt").cut('-') else panic("it's named LEVEL-SEED.txt")
     expect run_command("--level {level} --seed {seed}").stdout == printed.utf8_lossy()
@@ -236,6 +236,7 @@ fn check_pins(key: Picture, reports: [Report]) {
 
 // All that the other checks have read is on the paper, shows there, and isn't painted over.
 fn check_ink(page: Picture) {
+  expect page.has_every_word_on_paper()
   for index, shape in page.shapes {
     expect shape.points.all(at => 0.0 < at.x < page.corner.x and 0.0 < at.y < page.corner.y)
     match shape.tag {
@@ -244,7 +245,7 @@ fn check_ink(page: Picture) {
         expect shape.tag == "line" or shape.style.get("fill") == "none"
       }
       "text" => {
-        expect shape.darkness("fill") > 128.0 and shape.number("font-size", 14.0) >= 10.0
+        expect shape.darkness("fill") > 128.0 and shape.type_size() >= 10.0
         expect page.shapes[..index].all(other => {
           other.tag != "text" or other.at().apart(shape.at()) >= 10.0
         })
@@ -272,6 +273,28 @@ fn check_ink(page: Picture) {
   }
 }
 
+// These words are inside the panel and clear of each other, and no other words reach into it.
+fn check_panel(page: Picture, belongs: fn(Shape) -> Bool) {
+  [rect] = page.all("rect", "panel") else panic("a page has one panel")
+  panel = Area { from: rect.points[0], to: rect.points[1] }
+  inside = page.texts().filter(text => belongs(text)).map(text => text.word_area())
+  for index, area in inside {
+    expect panel.holds(area) and not inside[..index].any(other => other.overlaps(area))
+  }
+
+  expect page.texts().count(text => panel.overlaps(text.word_area())) == inside.size
+}
+
+// The sheet's panel has the rules, and the key's has the table.
+fn check_panels(handout: Handout, names: [Text]) {
+  rules = handout.printed.split_text("\n\n").list()[2].lines()
+  expect rules.all(rule => handout.sheet.saying(rule).type_size() >= 13.0)
+  check_panel(handout.sheet, text => rules.has(text.words))
+
+  rows = names.map(name => handout.key.saying(name).at().y) + [handout.key.saying("Minute").at().y]
+  check_panel(handout.key, text => rows.has(text.at().y))
+}
+
 fn check_handout(handout: Handout, level: Level, seed: u64) {
   check_solution(handout, level)
   check_agreement(handout, "Puzzle {seed} ({level.name})")
@@ -279,6 +302,7 @@ fn check_handout(handout: Handout, level: Level, seed: u64) {
   told = read_sheet(handout.sheet)
   check_names(handout.key, told.names)
   check_pins(handout.key, told.reports)
+  check_panels(handout, told.names)
   for page in [handout.sheet, handout.key] { check_ink(page) }
 }
 
@@ -332,4 +356,9 @@ test "the pages are right where one report's mark is close to another's" with sc
   ]
   (level, seed) = crowded[each(0..crowded.size)]
   with_tool(() => check_handout(make_handout(level, seed), level, seed))
+}
+
+test "the pages are right with four speeds, or a seed of 20 digits" with scenarios {
+  seed: u64 = each(12, 18446744073709551615)
+  with_tool(() => check_handout(make_handout(:hard, seed), :hard, seed))
 }

@@ -98,7 +98,7 @@ pub fn rides_on(key: Picture) -> List<List<Int>> {
   })
 }
 
-pub fn span_of(from: Int, to: Int) -> Span { Span { from: mark_of(from), to: mark_of(to) } }
+fn span_of(from: Int, to: Int) -> Span { Span { from: mark_of(from), to: mark_of(to) } }
 
 fn mark_of(minute: Int) -> Size {
   expect minute % 10 == 0

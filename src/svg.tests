@@ -32,6 +32,51 @@ pub fn Shape.touches(self, point: Xy) -> Bool {
   }
 }
 
+// An upright rectangle, from its top left corner to its bottom right.
+pub data Area { from: Xy, to: Xy }
+
+pub fn Area.holds(self, other: Area) -> Bool {
+  @from.x < other.from.x and other.to.x < @to.x and @from.y < other.from.y and other.to.y < @to.y
+}
+
+pub fn Area.overlaps(self, other: Area) -> Bool {
+  @from.x < other.to.x and other.from.x < @to.x and @from.y < other.to.y and other.from.y < @to.y
+}
+
+// A little more than the letter's width in Arial, as a share of the type's size.
+table width_of(letter: Char) -> F64 {
+  ' ' or '.' or ',' or ':' or '!' or '\'' or 'i' or 'j' or 'l' => 0.3
+  'f' or 'r' or 't'        => 0.4
+  'm' or 'w' or 'M' or 'W' => 0.95
+  'a'..='z' or '0'..='9'   => 0.58
+  'A'..='Z'                => 0.8
+  else                     => 1.0
+}
+
+pub fn Shape.type_size(self) -> F64 { @number("font-size", 16.0) }
+
+// Returns a cautious estimate of the room that a text's words take.
+pub fn Shape.word_area(self) -> Area {
+  boldness = if (@style.get("font-weight") else "normal") == "normal" { 1.0 } else { 1.1 }
+  width = boldness * @type_size() * @words.char_list().sum(letter => width_of(letter))
+  left = match @style.get("text-anchor") else "start" {
+    "start" => @at().x
+    "middle" => @at().x - width / 2.0
+    "end" => @at().x - width
+    else => panic("these tests can't place {@words}")
+  }
+
+  Area {
+    from: Xy { x: left, y: @at().y - 0.9 * @type_size() },
+    to: Xy { x: left + width, y: @at().y + 0.25 * @type_size() },
+  }
+}
+
+pub fn Picture.has_every_word_on_paper(self) -> Bool {
+  paper = Area { from: Xy { x: 0.0, y: 0.0 }, to: @corner }
+  @texts().all(text => paper.holds(text.word_area()))
+}
+
 pub fn Picture.all(self, tag: Str, class: Str) -> List<Shape> {
   @shapes.filter(shape => shape.tag == tag and shape.is_a(class))
 }
@@ -116,12 +161,24 @@ fn rules_in(style_sheet: Str) -> List<StyleRule> {
       for setting in body.trim_suffix("}").split(';') {
         (property, some(value)) = setting.trim().cut(':') else panic("it has no value: {setting}")
         expect known_properties.any(known => known == property)
-        rules.push(StyleRule { selector: selector.trim(), property, value: value.trim() })
+        for (name, own) in longhand(property, value.trim()) {
+          rules.push(StyleRule { selector: selector.trim(), property: name, value: own })
+        }
       }
     }
   }
 
   rules.sorted_by(rule => rule.selector.count("."))
+}
+
+// `font` sets a weight and a size at once. Any other typeface might be wider than is estimated.
+fn longhand(property: Str, value: Str) -> List<(Text, Text)> {
+  if property != "font" { return [(property, value)] }
+  match value.words().list()[..] {
+    [size, "Arial," | "Georgia,", ..] => [("font-weight", "normal"), ("font-size", size)]
+    [weight, size, "Arial," | "Georgia,", ..] => [("font-weight", weight), ("font-size", size)]
+    else => panic("these tests can't measure the font {value}")
+  }
 }
 
 fn selects(selector: Str, shape: Shape) -> Bool {
@@ -164,7 +221,10 @@ fn points_of(tag: Str, attributes: Map<Text, Text>) -> List<Xy> {
       points_in(values.join(" "))
     ("circle", "cx cy r") if values[2].to_float() is some(radius) and 3.0 <= radius <= 9.0 =>
       points_in(values[..2].join(" "))
-    ("rect", "x y width height rx") => points_in(values[..2].join(" "))
+    ("rect", "x y width height rx") => {
+      [from, size] = points_in(values[..4].join(" ")) else panic("that's four numbers")
+      [from, Xy { x: from.x + size.x, y: from.y + size.y }]
+    }
     ("rect", "width height fill") if values[2] == "white" => []  // the paper
     else => panic("these tests can't read a {tag} with {attributes}")
   }
