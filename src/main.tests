@@ -86,7 +86,7 @@ const known_puzzles = embed "known/"
 
 test "a number and a level make the puzzle that they always have" with scenarios {
   with_tool(() => {
-    expect known_puzzles.size == 6
+    expect known_puzzles.size == 7
     (file, printed) = known_puzzles[each(0..known_puzzles.size)]
     (level, some(seed)) = file.trim_suffix(".txt").cut('-') else panic("it's named LEVEL-SEED.txt")
     expect run_command("--level {level} --seed {seed}").stdout == printed.utf8_lossy()
