@@ -1,5 +1,7 @@
 import random
+import ./commentary { commentate }
 import ./facts
+import ./maker { Level }
 import ./model
 import ./report { Span }
 
@@ -39,4 +41,46 @@ test "the search finds the same races as trying them all" (seed: u32, count: u8)
 
   expect completions(small, reports, small.start()).sorted() == expected
   expect (Puzzle.of(small, reports) is not none) == (expected.size == 1)
+}
+
+// Returns what a pupil may take the report to allow, apart from its own meaning, if these words are
+// all that they're told.
+fn misreading(said: Report, page: Str) -> List<Report>? {
+  match said {
+    // Stopped is one of the speeds, and it's steady.
+    :solo(rider, :kept_pace(span)) if not page.contains("pedalling is moving, never stopped") => [
+      :solo(rider, :waited(span)),
+    ]
+
+    // The two were level, however that came about.
+    :pair(rider, other, :joined(span)) if not page.contains("to come level from behind") =>
+      List.filled_by(
+        span.to - span.from + 1,
+        step => :pair(rider, other, :led(span.from + step, 0)),
+      )
+    else => none
+  }
+}
+
+fn has_second_graph(puzzle: Puzzle, page: Str) -> Bool {
+  for index, said in puzzle.reports {
+    taken = misreading(said, page) else continue
+    reports = puzzle.reports[..index] + taken + puzzle.reports[index + 1..]
+    graphs = completions(puzzle.course, reports, puzzle.course.start())
+    if graphs.any(rides => rides != puzzle.answer) { return true }
+  }
+
+  false
+}
+
+test "no reading that the printed rules allow gives a second graph" (level: Level, seed: u64) {
+  var rng = random.new(seed)
+  puzzle = maker.make(edit rng, level).puzzle
+  expect not has_second_graph(puzzle, commentate(edit rng, puzzle).page(puzzle.course))
+}
+
+test "a pupil who isn't told what pedalling and catching up mean finds a second graph" {
+  (level, seed) = each((Level.easy, u64(35)), (Level.medium, u64(47)))
+  var rng = random.new(seed)
+  expect has_second_graph(maker.make(edit rng, level).puzzle, "")
 }

@@ -167,12 +167,13 @@ pub fn read_back(sentence: Str, names: [Text]) -> Report {
 // What the sheet's words tell a pupil.
 pub data Told { names: List<Text>, course: Course, reports: List<Report> }
 
-// The search takes the first three for granted, so a pupil who isn't told one can draw another
+// The search takes the first four for granted, so a pupil who isn't told one can draw another
 // graph.
 const rules: List<Text> = [
   "Everyone starts together at 0 km, and nobody goes backward.",
   "Riders only change speed, stop or set off at the marked times, every 10 minutes.",
   "To overtake is to go straight past. Catching up and riding alongside doesn't count.",
+  "A rider who is pedalling is moving, never stopped. To catch up is to come level from behind.",
   "The reporter didn't see everything, but exactly one graph fits.",
 ]
 
