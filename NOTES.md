@@ -1,10 +1,10 @@
 # Notes
 
 ## Open questions about the spec
-- **Should the sheet explain "pedalled at one steady speed" and "caught up"?** Here they have their everyday senses: the rider was moving, and came from behind. A pupil who counts "stopped" as a steady speed (easy 35), or any riding level as catching up (medium 47), finds a second graph in up to 10% of puzzles.
+None.
 
 ## Rules that must always hold
-1. Exactly one graph fits the reports and the printed speeds, and it's the one on the key.
+1. Exactly one graph fits the reports and the printed speeds, and it's the one on the key. The printed rules say what overtaking, pedalling and catching up mean, so that those words leave no room for another.
 2. Every report is true of the graph on the key.
 3. Riders start together at 0 km, use only the printed speeds, change speed only at marked times, and never go backward.
 4. Every time and distance that's mentioned is a whole number, and exact: nothing is rounded.

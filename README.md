@@ -43,7 +43,7 @@ It exits with 2 for a wrong option, and with 1 if it can't save or print.
 - No report of overtaking is true of a rider who never gets ahead, or at any time or post where the two ride alongside each other, or of a rider whose only lead comes from riding alongside and then pulling ahead for good.
 - The model of a pupil never guesses: each leg that it draws is part of every race that fits.
 
-**Where the proofs stop.** They're about the race and the reports as data, with the meanings in src/meaning.stet. They say nothing of the words or the pictures that are made from that data, or of whether the maker finishes. A pupil who gives the words other meanings may find a second graph, or none. The questions at the top of NOTES.md have examples.
+**Where the proofs stop.** They're about the race and the reports as data, with the meanings in src/meaning.stet. They say nothing of the words or the pictures that are made from that data, or of whether the maker finishes. A pupil who gives the words other meanings may find a second graph, or none. So the printed rules say what overtaking, pedalling and catching up mean.
 
 **Only tested.** For a few hundred seeds, `stet test --thorough` reads the two saved pages as a person would, by the words and the axes' numbers that are printed on them:
 

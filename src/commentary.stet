@@ -28,6 +28,7 @@ pub const rules: List<Text> = [
   "Everyone starts together at 0 km, and nobody goes backward.",
   "Riders only change speed, stop or set off at the marked times, every {leg_minutes} minutes.",
   "To overtake is to go straight past. Catching up and riding alongside doesn't count.",
+  "A rider who is pedalling is moving, never stopped. To catch up is to come level from behind.",
   "The reporter didn't see everything, but exactly one graph fits.",
 ]
 

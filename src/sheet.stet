@@ -18,7 +18,7 @@ pub fn draw_sheet(grid: Grid, told: Commentary, name: Str) -> Text {
   var parts: List<Html> = [label("", Spot { x: margin, y: 94.0 }, told.task(grid.course))]
   for index, rule in [speeds_rule(grid.course)] + rules {
     class = if index == 0 { "rule bold" } else { "rule" }
-    parts.push(label(class, Spot { x: margin + 14.0, y: 129.0 + 18.0 * F64(index) }, rule))
+    parts.push(label(class, Spot { x: margin + 14.0, y: 124.0 + 16.0 * F64(index) }, rule))
   }
 
   parts.append([grid.draw(), grid.draw_fan()])

@@ -19,9 +19,9 @@ done
 # again. If these differ, mend the program and not the sums.
 cksum easy medium hard > sums
 diff - sums <<END
-741104721 38966 easy
-3994975607 52995 medium
-2505944078 58925 hard
+4166108120 43709 easy
+400933357 57738 medium
+1020040501 63668 hard
 END
 
 # With no --out, it saves the same pictures in this folder.

@@ -5,6 +5,7 @@ Omar and Yara raced to see who could get furthest in 40 minutes. Draw each rider
 Everyone starts together at 0 km, and nobody goes backward.
 Riders only change speed, stop or set off at the marked times, every 10 minutes.
 To overtake is to go straight past. Catching up and riding alongside doesn't count.
+A rider who is pedalling is moving, never stopped. To catch up is to come level from behind.
 The reporter didn't see everything, but exactly one graph fits.
 The only speeds are: stopped, 1 km in 10 minutes, 5 km in 10 minutes.
 
