@@ -86,7 +86,7 @@ const known_puzzles = embed "known/"
 
 test "a number and a level make the puzzle that they always have" with scenarios {
   with_tool(() => {
-    expect known_puzzles.size == 7
+    expect known_puzzles.size == 9
     (file, printed) = known_puzzles[each(0..known_puzzles.size)]
     (level, some(seed)) = file.trim_suffix(".txt").cut('-') else panic("it's named LEVEL-SEED.txt")
     expect run_command("--level {level} --seed {seed}").stdout == printed.utf8_lossy()
@@ -361,4 +361,21 @@ test "the pages are right where one report's mark is close to another's" with sc
 test "the pages are right with four speeds, or a seed of 20 digits" with scenarios {
   seed: u64 = each(12, 18446744073709551615)
   with_tool(() => check_handout(make_handout(:hard, seed), :hard, seed))
+}
+
+test "where bands meet end to end, a dark line marks each end" with scenarios {
+  (level, seed) = each((Level.easy, u64(5134)), (Level.medium, u64(3)))
+  with_tool(() => {
+    key = make_handout(level, seed).key
+    others = ["axis", "ride", "needle", "bracket", "dot"]
+    dark = key.shapes.filter(shape => {
+      shape.greyness("stroke") > 128.0 and not others.any(class => shape.is_a(class))
+    })
+
+    for band in key.all("polyline", "band") {
+      for end in [band.at(), band.points[band.points.size - 1]] {
+        expect dark.any(shape => shape.touches(end))
+      }
+    }
+  })
 }

@@ -192,9 +192,22 @@ fn selects(selector: Str, shape: Shape) -> Bool {
 
 // How far a colour is from white paper, from 0 to 255, in the ink that it has most of.
 pub fn Shape.darkness(self, property: Str) -> F64 {
-  digits = @style.get(property)?.strip_prefix("#") else return 0.0
-  inks = [0, 2, 4].map(at => digits[at..at + 2].parse_digits(16) else panic("{digits} is a colour"))
-  F64(255 - Int(inks.min() else panic("there are three"))) * @number("opacity", 1.0)
+  @inks(property).max() else panic("there are three")
+}
+
+// The same, on a black-and-white copy, where yellow all but vanishes.
+pub fn Shape.greyness(self, property: Str) -> F64 {
+  inks = @inks(property)
+  0.3 * inks[0] + 0.59 * inks[1] + 0.11 * inks[2]
+}
+
+// How much of the paper's red, green and blue a colour takes away.
+fn Shape.inks(self, property: Str) -> List<F64> {
+  digits = @style.get(property)?.strip_prefix("#") else return [0.0, 0.0, 0.0]
+  [0, 2, 4].map(at => {
+    light = digits[at..at + 2].parse_digits(16) else panic("{digits} is a colour")
+    F64(255 - Int(light)) * @number("opacity", 1.0)
+  })
 }
 
 pub fn Shape.number(self, property: Str, usual: F64) -> F64 {
