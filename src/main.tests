@@ -3,7 +3,10 @@ import server/scenarios { read_file, run_command, write_file }
 import ./model
 import ./pupil { pencil_in }
 import ./puzzle { Puzzle }
-import ./reader { Place, axes_of, pins_on, read_sheet, rides_on, row_of, sentences_on, slopes_on }
+import ./reader {
+  Place, axes_of, bands_on, check_band_ends, pins_on, read_sheet, rides_on, row_of, sentences_on,
+  slopes_on,
+}
 import ./report { Report }
 import ./svg { Area, Picture, Shape }
 
@@ -214,8 +217,7 @@ fn check_pins(key: Picture, reports: [Report]) {
   rides = rides_on(key)
   pins = pins_on(key)
   expect pins.map(pin => pin.number) == List.filled_by(reports.size, index => index + 1)
-  var marks =
-    key.all("circle", "dot") + key.all("polyline", "band") + key.all("polyline", "bracket")
+  var marks = key.all("circle", "dot") + bands_on(key) + key.all("polyline", "bracket")
   for index, pin in pins {
     (class, places) = mark_for(reports[index], rides)
     found = marks.find_where(mark => {
@@ -253,6 +255,12 @@ fn check_ink(page: Picture) {
         if shape.is_a("km") { expect shape.style.get("text-anchor") == "end" }
         if shape.is_a("minute") { expect shape.style.get("text-anchor") == "middle" }
       }
+      "polygon" => {
+        // A band's colour is pale, and is under every rim.
+        is_rim = shape.style.get("fill") == "none"
+        expect is_rim or 30.0 < shape.darkness("fill") < 128.0
+        expect is_rim or not page.shapes[..index].any(under => under.is_a("rim"))
+      }
       "circle" => expect shape.darkness("stroke") > 128.0 and shape.darkness("fill") < 128.0
       else => {
         // The paper comes first, and only the title comes before the panel that's under it.
@@ -261,8 +269,9 @@ fn check_ink(page: Picture) {
       }
     }
 
-    if shape.is_a("band") {
-      expect not page.shapes[..index].any(under => under.is_a("ride"))
+    if ["band", "rim", "cap"].any(class => shape.is_a(class)) {
+      on_top = ["ride", "dot", "bracket", "needle", "badge"]
+      expect not page.shapes[..index].any(under => on_top.any(class => under.is_a(class)))
     }
   }
 
@@ -302,6 +311,7 @@ fn check_handout(handout: Handout, level: Level, seed: u64) {
   told = read_sheet(handout.sheet)
   check_names(handout.key, told.names)
   check_pins(handout.key, told.reports)
+  check_band_ends(handout.key)
   check_panels(handout, told.names)
   for page in [handout.sheet, handout.key] { check_ink(page) }
 }
@@ -347,12 +357,23 @@ test "the pages are right for every kind of report, a tie for second place and a
 
 test "the pages are right where one report's mark is close to another's" with scenarios {
   crowded: List<(Level, u64)> = [
-    (:easy, 4),      // A rider is overtaken during a wait.
-    (:hard, 35),     // Two who are side by side overtake the third.
-    (:hard, 878),    // An overtaking comes just after a gap.
-    (:hard, 447),    // Two riders finish 1 km apart.
-    (:medium, 14),   // A steady stretch ends side by side.
-    (:medium, 336),  // Two overtakings are 20 seconds apart.
+    (:easy, 4),       // A rider is overtaken during a wait.
+    (:hard, 35),      // Two who are side by side overtake the third.
+    (:hard, 878),     // An overtaking comes just after a gap.
+    (:hard, 447),     // Two riders finish 1 km apart.
+    (:medium, 14),    // A steady stretch ends side by side.
+    (:medium, 336),   // Two overtakings are 20 seconds apart.
+    (:easy, 5134),    // Two bands meet end to end, in a straight line.
+    (:medium, 3),     // Three bands meet at a dot, and two have the same stretch.
+    (:hard, 16),      // A band that bends lies under shorter ones from end to end.
+    (:hard, 88),      // Three bands share a leg.
+    (:hard, 32),      // Two bands meet just beside a third.
+    (:hard, 208),     // Two bands begin at one place, with nearly the same slope.
+    (:hard, 2198),    // A band begins under a dot, inside two others.
+    (:hard, 550),     // A pin's head has to go round a wide band's end.
+    (:hard, 3950),    // A band ends between two dots.
+    (:medium, 1161),  // Three dots and three bands' ends are close together.
+    (:hard, 152),     // Four bands end at one place.
   ]
   (level, seed) = crowded[each(0..crowded.size)]
   with_tool(() => check_handout(make_handout(level, seed), level, seed))
@@ -361,21 +382,4 @@ test "the pages are right where one report's mark is close to another's" with sc
 test "the pages are right with four speeds, or a seed of 20 digits" with scenarios {
   seed: u64 = each(12, 18446744073709551615)
   with_tool(() => check_handout(make_handout(:hard, seed), :hard, seed))
-}
-
-test "where bands meet end to end, a dark line marks each end" with scenarios {
-  (level, seed) = each((Level.easy, u64(5134)), (Level.medium, u64(3)))
-  with_tool(() => {
-    key = make_handout(level, seed).key
-    others = ["axis", "ride", "needle", "bracket", "dot"]
-    dark = key.shapes.filter(shape => {
-      shape.greyness("stroke") > 128.0 and not others.any(class => shape.is_a(class))
-    })
-
-    for band in key.all("polyline", "band") {
-      for end in [band.at(), band.points[band.points.size - 1]] {
-        expect dark.any(shape => shape.touches(end))
-      }
-    }
-  })
 }

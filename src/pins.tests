@@ -4,7 +4,7 @@ import ./facts { Point, facts_of }
 import ./invent { invent_race, invent_speeds }
 import ./maker { Level }
 import ./race { Course }
-import ./reader { pins_on }
+import ./reader { bands_on, check_band_ends, pins_on }
 import ./svg
 
 test "each pin marks its report's place, and no head covers another" {
@@ -64,7 +64,20 @@ test "with a dot on every moment of a race, each pin still leads to its own mark
   layers = draw_pins(Grid.for_race(course, rides), rides, facts)
   told = Commentary { names: [], lines: ["A report."] }
   key = svg.open(sheet.page("Key", "Puzzle", Html.join([layers.under, layers.over]), told))
-  marks = key.all("polyline", "band") + key.all("polyline", "bracket") + key.all("circle", "dot")
+  marks = bands_on(key) + key.all("polyline", "bracket") + key.all("circle", "dot")
   expect marks.size == facts.size
   for index, pin in pins_on(key) { expect pin.is_clearly_on(marks[index], key) }
+}
+
+test "with a band on all that lasted in a race, both ends of each are plain to see" (seed: u32) {
+  var rng = random.new(seed)
+  course = Course { riders: 3, legs: 6, speeds: invent_speeds(edit rng, 3) }
+  rides = invent_race(edit rng, course)
+  facts = facts_of(rides).filter(fact => fact.points.size > 1 and fact.report.topic() != :gap)
+  grid = Grid.for_race(course, rides)
+  layers = draw_pins(grid, rides, facts)
+  told = Commentary { names: [], lines: ["A report."] }
+  key = svg.open(sheet.page("Key", "Puzzle", Html.join([layers.under, layers.over]), told))
+  expect bands_on(key).size == facts.size
+  check_band_ends(key)
 }

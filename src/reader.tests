@@ -252,16 +252,15 @@ pub fn pins_on(key: Picture) -> List<Pin> {
   })
 }
 
+// Returns the stretch of the graph that each band lies along.
+pub fn bands_on(key: Picture) -> List<Shape> { key.all("polyline", "band") }
+
 // From a dot's middle to the outside of its rim.
 const dot_reach = 5.25
 
 // Returns the dots that the needle ends on or runs through.
 fn Pin.dots_met(self, key: Picture) -> List<Xy> {
-  needle = List.filled_by(101, step => {
-    share = F64(step) / 100.0
-    Xy { x: @tip.x + share * (@head.x - @tip.x), y: @tip.y + share * (@head.y - @tip.y) }
-  })
-
+  needle = List.filled_by(101, step => @tip.toward(@head, F64(step) / 100.0))
   key.all("circle", "dot")
     .map(dot => dot.at())
     .filter(dot => needle.any(at => at.apart(dot) < dot_reach))
@@ -278,14 +277,91 @@ pub fn Pin.is_clearly_on(self, mark: Shape, key: Picture) -> Bool {
   }
 
   if not mark.is_a("band") { return true }
-  others = key.all("polyline", "band").filter(band => band != mark)
+  others = bands_on(key).filter(band => band != mark)
   has_own_leg = any end in 1..mark.points.size {
-    not others.any(
-      band => band.points.has(mark.points[end - 1]) and band.points.has(mark.points[end])
-    )
+    not others.any(band => band.has_leg(mark.points[end - 1], mark.points[end]))
   }
 
   not (has_own_leg and others.any(band => band.touches(@tip)))
+}
+
+// From a head's middle to the outside of its rim.
+const head_reach = 9.5
+
+// Whether it shows on a black-and-white copy, and is at least this wide.
+fn is_dark_line(shape: Shape, width: F64) -> Bool {
+  shape.greyness("stroke") > 128.0 and shape.number("stroke-width", 1.0) >= width
+}
+
+fn middle_of(band: Shape, leg: Int) -> Xy { band.points[leg].toward(band.points[leg + 1], 0.5) }
+
+// Returns the closed line that goes round just this band, evenly on both sides of each leg.
+fn rim_of(band: Shape, key: Picture) -> Shape {
+  key.shapes.first_where(shape => {
+    shape.tag == "polygon"
+      and is_dark_line(shape, 1.0)
+      and shape.apart(band.at()) < 0.1
+      and shape.apart(band.points[band.points.size - 1]) < 0.1
+      and every leg in 0..band.points.size - 1 { is_evenly_round(shape, middle_of(band, leg)) }
+  }) else panic("nothing shows how far a band goes")
+}
+
+fn is_evenly_round(rim: Shape, middle: Xy) -> Bool {
+  nearest = rim.trace().min_by(point => point.apart(middle)) else panic("a rim has some length")
+  dot_reach < nearest.apart(middle) < 30.0 and rim.apart(nearest.toward(middle, 2.0)) < 0.1
+}
+
+// Returns the bold part of the rim that reaches this end of its band, and goes no further.
+fn cap_of(rim: Shape, end: Xy, inward: Xy, key: Picture) -> Shape {
+  key.shapes.first_where(shape => {
+    shape.tag == "polyline"
+      and is_dark_line(shape, 2.0 * rim.number("stroke-width", 1.0))
+      and shape.apart(end) < 0.1
+      and shape.points.all(point => rim.apart(point) < 0.1 and point.depth(end, inward) > -0.1)
+  }) else panic("nothing marks the end of a band")
+}
+
+data BandEnd { place: Xy, is_start: Bool, cap: Shape }
+
+// Fails unless a person can see both ends of every band, and follow its rim from one to the other.
+// Bands over the very same stretch may share a rim.
+pub fn check_band_ends(key: Picture) {
+  bands = bands_on(key)
+  rims = bands.map(band => rim_of(band, key))
+  var ends = List<BandEnd>()
+  for index, band in bands {
+    last = band.points.size - 1
+    for (end, inward) in [(0, 1), (last, last - 1)] {
+      cap = cap_of(rims[index], band.points[end], band.points[inward], key)
+      ends.push(BandEnd { place: band.points[end], is_start: end == 0, cap })
+    }
+
+    for leg in 0..last {
+      middle = middle_of(band, leg)
+      for other, rim in rims {
+        if rim != rims[index] and bands[other].has_leg(band.points[leg], band.points[leg + 1]) {
+          expect (rim.apart(middle) - rims[index].apart(middle)).abs() > 3.0
+        }
+      }
+    }
+  }
+
+  heads = key.all("circle", "badge")
+  dots = key.all("circle", "dot")
+  for end in ends {
+    points = end.cap.trace()
+    expect points.all(point => heads.all(head => head.at().apart(point) > head_reach))
+
+    // Bands that begin together, or end together, may do so on one line, since it's true of both.
+    others = ends.filter(other => other.place != end.place or other.is_start != end.is_start)
+    lines = key.all("polyline", "ride") + others.map(other => other.cap)
+    in_the_clear = points.count(point => {
+      dots.all(dot => dot.at().apart(point) > dot_reach)
+        and lines.all(line => line.apart(point) > line.number("stroke-width", 1.0) / 2.0)
+    })
+
+    expect in_the_clear >= 10
+  }
 }
 
 // Returns the words in the table's row that has this heading, each with its distance from the left.

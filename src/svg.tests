@@ -32,6 +32,35 @@ pub fn Shape.touches(self, point: Xy) -> Bool {
   }
 }
 
+// Whether the shape's line goes straight from one point to the other, but for the file's rounding.
+pub fn Shape.has_leg(self, from: Xy, to: Xy) -> Bool {
+  @sides().any(side => side.0.apart(from) < 0.05 and side.1.apart(to) < 0.05)
+}
+
+// The straight pieces of a line, or the sides of a polygon.
+fn Shape.sides(self) -> List<(Xy, Xy)> {
+  corners = if @tag == "polygon" { @points + [@at()] } else { copy @points }
+  List.filled_by(corners.size - 1, index => (corners[index], corners[index + 1]))
+}
+
+// Returns points all along the shape's line, at most a pixel apart.
+pub fn Shape.trace(self) -> List<Xy> {
+  @sides().flat_map(((from, to)) => {
+    steps = from.apart(to).ceil().to_int() else panic("it's finite")
+    List.filled_by(steps, step => from.toward(to, F64(step) / F64(steps)))
+  })
+}
+
+// How far the point is from the shape's line.
+pub fn Shape.apart(self, point: Xy) -> F64 {
+  @sides()
+      .map(((from, to)) => {
+        point.apart(from.toward(to, (point.depth(from, to) / from.apart(to)).clamp(0.0, 1.0)))
+      })
+      .min()
+    else panic("it has a line")
+}
+
 // An upright rectangle, from its top left corner to its bottom right.
 pub data Area { from: Xy, to: Xy }
 
@@ -89,6 +118,15 @@ pub fn Picture.saying(self, words: Str) -> Shape {
 }
 
 pub fn Xy.apart(self, other: Xy) -> F64 { ((@x - other.x).powi(2) + (@y - other.y).powi(2)).sqrt() }
+
+pub fn Xy.toward(self, other: Xy, share: F64) -> Xy {
+  Xy { x: @x + share * (other.x - @x), y: @y + share * (other.y - @y) }
+}
+
+// How far this point is past `from`, in the direction of `to`.
+pub fn Xy.depth(self, from: Xy, to: Xy) -> F64 {
+  ((@x - from.x) * (to.x - from.x) + (@y - from.y) * (to.y - from.y)) / from.apart(to)
+}
 
 pub fn open(svg: Str) -> Picture {
   var picture = Picture { corner: Xy { x: 0.0, y: 0.0 }, shapes: [] }
@@ -230,7 +268,7 @@ fn attributes_in(inside: Str) -> Map<Text, Text> {
 fn points_of(tag: Str, attributes: Map<Text, Text>) -> List<Xy> {
   values = attributes.values()
   match (tag, attributes.keys().join(" ")[..]) {
-    ("line", "x1 y1 x2 y2") | ("polyline", "points") | ("text", "x y") =>
+    ("line", "x1 y1 x2 y2") | ("polyline" | "polygon", "points") | ("text", "x y") =>
       points_in(values.join(" "))
     ("circle", "cx cy r") if values[2].to_float() is some(radius) and 3.0 <= radius <= 9.0 =>
       points_in(values[..2].join(" "))
