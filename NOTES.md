@@ -9,9 +9,10 @@ None.
 3. Riders start together at 0 km, use only the printed speeds, change speed only at marked times, and never go backward.
 4. Every time and distance that's mentioned is a whole number, and exact: nothing is rounded.
 5. Catching up and riding alongside someone is never reported as overtaking, even if the rider then pulls ahead. An overtaking is one moment, with the passer behind just before it and ahead just after it.
-6. The key pins each report to the moment that it describes, and to no other moment's dot. The pupil's grid is blank.
+6. The key pins each report to the moment that it describes, and to no other moment's dot. It shows where each report that lasted begins and ends, on a black-and-white copy too, and no band hides a line, a dot or a pin. The pupil's grid is blank.
 7. A pupil can work the graph out from left to right, without guessing.
 8. A seed and a level always make the same puzzle, in later versions too, so that an old sheet gets a key that's right for it. They keep their riders' names, speeds, graph, and numbered reports with their meanings. The wording may change.
+9. No word is cut off on either page, and every rule is inside its panel. Each page is one A4 page, and the key's grid lies exactly over the sheet's.
 
 ## Other rules
 - The race lasts a fixed time, and has no finish line. Whoever gets furthest wins.
@@ -22,5 +23,6 @@ None.
 - An overtaking between marks is given by its minute only if that's halfway, and by its post only if that's a whole kilometre. One that isn't halfway may be given by the marks on either side.
 - "Sped up" and "slowed down" are never said of setting off or stopping, and riders who stop together aren't said to ride side by side.
 - Speeds are from 1 to 6 km in 10 minutes, and each is at least a third faster than the one before. Nobody rests in the first or the last 10 minutes, though the answer is the only one without knowing that.
-- Bands on the key may overlap or meet end to end. A band's pin points to a leg that no other band covers, if it has one. Two overtakings a few seconds apart have overlapping dots, each with its pin on its own side.
+- Bands that share a leg have different widths, unless they cover the very same stretch, when they look like one. A band's pin points to a leg that no other band covers, if it has one. If it hasn't, the report's words tell which of the bands is its own.
+- Two overtakings a few seconds apart have overlapping dots, each with its pin on its own side.
 - Making a puzzle again replaces its two files.

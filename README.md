@@ -16,7 +16,7 @@ A maker of puzzles for pupils who are learning to read graphs. They get a blank 
 That prints the puzzle above, and saves two A4 pages in tmp/monday. On US Letter paper, scale them to fit, or a browser prints each on two sheets.
 
 - **race-easy-7-sheet.svg** is for the pupil. It has the rules, the reports, the blank grid and the slope of each speed.
-- **race-easy-7-key.svg** has every rider's line and a table of distances. Each report's number is pinned to a dot for a moment, a band for something that lasted, or a bracket for a gap.
+- **race-easy-7-key.svg** has every rider's line and a table of distances. Each report's number is pinned to a dot for a moment, a band for something that lasted, or a bracket for a gap. A band has an outline, with a bold round cap where it begins and where it ends.
 
 Every option can be left out. The level is then medium, the seed is random, and the pages go in the current folder. The seed is printed on both pages, and the same seed and level make the same puzzle again.
 
@@ -49,10 +49,12 @@ It exits with 2 for a wrong option, and with 1 if it can't save or print.
 
 - The sheet has all the rules, a blank numbered grid, and slopes that match their labels. Solving it from its words gives the lines on the key.
 - The key's names, table and winner agree with its lines, and the pin with each report's number is on the moment that the report describes, clear of other moments' dots.
+- Both ends of every band show, in black and white too, and bands are under the lines, dots and pins.
 - The lines and words are on the paper, the rules and the key's table are inside their panels, and the style sheet gives them ink. A sentence's width is a cautious estimate, from its letters and its type size.
 
 These are only tested too:
 
+- The printed rules forbid the two known misreadings that give a second graph: standing still as "one steady speed", and being level already as catching up.
 - The maker always finds a puzzle that passes the checks.
 - A seed and a level go on making the same puzzle. The tests hold over 150 seeds to their puzzles, including the example above.
 - The model of a pupil thinks only as far ahead as the level allows.

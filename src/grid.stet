@@ -48,6 +48,11 @@ pub fn Grid.holds(self, spot: Spot, radius: F64) -> Bool {
 
 pub fn Spot.moved(self, right: F64, down: F64) -> Spot { Spot { x: @x + right, y: @y + down } }
 
+// The angle is clockwise from the right, in radians.
+pub fn Spot.stepped(self, angle: F64, length: F64) -> Spot {
+  @moved(length * angle.cos(), length * angle.sin())
+}
+
 // Rounds a coordinate, to keep the file short.
 pub fn px(value: F64) -> F64 { (value * 100.0).round() / 100.0 }
 
@@ -55,9 +60,14 @@ pub fn line(class: Str, from: Spot, to: Spot) -> Html {
   "<line class='{class}' x1='{px(from.x)}' y1='{px(from.y)}' x2='{px(to.x)}' y2='{px(to.y)}'/>\n"
 }
 
+fn listed(spots: [Spot]) -> Text { spots.map(spot => "{px(spot.x)},{px(spot.y)}").join(" ") }
+
 pub fn polyline(class: Str, spots: [Spot]) -> Html {
-  points = spots.map(spot => "{px(spot.x)},{px(spot.y)}").join(" ")
-  "<polyline class='{class}' points='{points}'/>\n"
+  "<polyline class='{class}' points='{listed(spots)}'/>\n"
+}
+
+pub fn polygon(class: Str, spots: [Spot]) -> Html {
+  "<polygon class='{class}' points='{listed(spots)}'/>\n"
 }
 
 pub fn label(class: Str, at: Spot, words: Str) -> Html {

@@ -1,6 +1,7 @@
 // Pins each report to the part of the graph that it describes.
 import markup
 import math { tau }
+import ./bands { Band, bands_along, draw_bands }
 import ./facts { Fact }
 import ./grid { Grid, Spot, line, polyline, px }
 import ./race { Ride }
@@ -9,7 +10,8 @@ import ./sheet { badge }
 // A dot on a moment, a band along something that lasted, or a bracket across a gap.
 type Shape = dot | band | bracket
 
-// A pin's needle runs from its numbered head to its tip, which is on the outline.
+// A pin's needle runs from its numbered head to its tip, which is on the outline. For a band,
+// that's the stretch of line down its middle.
 data Pin { shape: Shape, outline: List<Spot>, tip: Spot, head: Spot }
 
 // The bands go under the riders' lines, and the rest goes over them.
@@ -24,25 +26,31 @@ const needle_directions = 24
 const tip_shares = [0.05, 0.2, 0.35, 0.5, 0.65, 0.8, 0.95]
 
 pub fn draw_pins(grid: Grid, rides: [Ride], facts: [Fact]) -> Layers {
-  var under = List<Html>(), over = List<Html>(), heads = List<Html>()
-  for index, pin in place_pins(grid, rides, facts) {
+  pins = place_pins(grid, rides, facts)
+  var over = List<Html>(), heads = List<Html>()
+  for index, pin in pins {
     match pin.shape {
       :dot => over.push(
         "<circle class='dot' cx='{px(pin.tip.x)}' cy='{px(pin.tip.y)}' r='{dot_radius}'/>\n"
       )
-      :band => under.push(polyline("band", pin.outline))
+      :band => {}  // They're drawn together, since each makes room for the others.
       :bracket => over.push(polyline("bracket", pin.outline))
     }
 
     heads.append([line("needle", pin.tip, pin.head), badge(pin.head, index + 1)])
   }
 
-  Layers { under: Html.join(under), over: Html.join(over + heads) }
+  Layers { under: draw_bands(bands_of(pins)), over: Html.join(over + heads) }
+}
+
+fn bands_of(pins: [Pin]) -> List<Band> {
+  bands_along(pins.filter(pin => pin.shape == :band).map(pin => pin.outline))
 }
 
 fn place_pins(grid: Grid, rides: [Ride], facts: [Fact]) -> List<Pin> {
   var pins = facts.map(fact => outline(grid, fact))
   lines = rides.map(ride => grid.along(ride)) + pins.map(pin => pin.outline)
+  caps = bands_of(pins).flat_map(band => band.caps[0] + band.caps[1])
 
   for index in 0..pins.size {
     tip = clearest_tip(pins[index], pins[..index] + pins[index + 1..])
@@ -55,7 +63,8 @@ fn place_pins(grid: Grid, rides: [Ride], facts: [Fact]) -> List<Pin> {
     for index in 0..pins.size {
       others = pins[..index] + pins[index + 1..]
       tip = pins[index].tip
-      pins[index].head = places_around(grid, tip).min_by(head => crowding(head, tip, others, lines))
+      pins[index].head = places_around(grid, tip)
+          .min_by(head => crowding(head, tip, others, lines, caps))
         else panic("some direction leads into the grid")
     }
   }
@@ -123,7 +132,7 @@ fn places_around(grid: Grid, tip: Spot) -> List<Spot> {
     for direction in 0..needle_directions {
       // The half step keeps needles from lying along the grid's lines.
       angle = tau * (F64(direction) + 0.5) / F64(needle_directions)
-      places.push(tip.moved(length * angle.cos(), length * angle.sin()))
+      places.push(tip.stepped(angle, length))
     }
   }
 
@@ -131,8 +140,8 @@ fn places_around(grid: Grid, tip: Spot) -> List<Spot> {
 }
 
 // Scores a place for a head, where lower is better. Running through a dot is worst, then covering
-// another pin, then covering a line, and then a long needle.
-fn crowding(head: Spot, tip: Spot, others: [Pin], lines: [List<Spot>]) -> F64 {
+// another pin or a band's cap, then covering a line, and then a long needle.
+fn crowding(head: Spot, tip: Spot, others: [Pin], lines: [List<Spot>], caps: [Spot]) -> F64 {
   var score = apart(head, tip)
   for other in others {
     score += 100.0 * shortfall(apart(head, other.head), 2.0 * head_radius + 4.0)
@@ -142,6 +151,10 @@ fn crowding(head: Spot, tip: Spot, others: [Pin], lines: [List<Spot>]) -> F64 {
     if other.shape == :dot {
       score += 1000.0 * shortfall(apart_from_segment(other.tip, tip, head), dot_radius + 2.0)
     }
+  }
+
+  for spot in caps {
+    score += 100.0 * shortfall(apart(head, spot), head_radius + 4.0)
   }
 
   for spots in lines {

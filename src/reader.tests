@@ -252,8 +252,23 @@ pub fn pins_on(key: Picture) -> List<Pin> {
   })
 }
 
-// Returns the stretch of the graph that each band lies along.
-pub fn bands_on(key: Picture) -> List<Shape> { key.all("polyline", "band") }
+// Returns the stretch of the graph that each band lies along, as a line down its middle. That runs
+// from the tip of its first cap, halfway between its two sides, and can only bend at a mark.
+pub fn bands_on(key: Picture) -> List<Shape> {
+  key.all("polygon", "band").map(band => {
+    caps = key.all("polyline", "cap").filter(cap => cap.points.all(point => band.points.has(point)))
+    tips = caps.map(cap => cap.points[cap.points.size / 2]).sorted_by(tip => tip.x)
+    [from, .., to] = tips else panic("a band has two caps")
+    start = band.points.find(from) else panic("a cap is on its band")
+    corners = band.points[start + 1..] + band.points[..start]
+    middles = List.filled_by(corners.size / 2, index => {
+      corners[index].toward(corners[corners.size - 1 - index], 0.5)
+    })
+
+    bends = middles.filter(point => min(point.apart(from), point.apart(to)) > 40.0)
+    Shape { ..band, tag: "polyline", points: [from] + bends + [to] }
+  })
+}
 
 // From a dot's middle to the outside of its rim.
 const dot_reach = 5.25

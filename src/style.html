@@ -22,7 +22,9 @@ text { font: 14px Arial, Helvetica, "Liberation Sans", sans-serif; fill: #1f2933
 .rider0 .name { fill: #1667a0 }
 .rider1 .name { fill: #c2410c }
 .rider2 .name { fill: #14532d }
-.band { fill: none; stroke: #ffd24d; stroke-width: 16; stroke-linejoin: round; opacity: 0.6 }
+.band { fill: #ffd24d; opacity: 0.5 }
+.rim { fill: none; stroke: #1f2933; stroke-linejoin: round }
+.cap { fill: none; stroke: #1f2933; stroke-width: 2.6; stroke-linecap: round; stroke-linejoin: round }
 .bracket { fill: none; stroke: #1f2933; stroke-width: 1.5 }
 .dot { fill: #ffe08a; stroke: #1f2933; stroke-width: 1.5 }
 .needle { stroke: #1f2933 }
