@@ -11,8 +11,11 @@ None.
 5. Catching up and riding alongside someone is never reported as overtaking, even if the rider then pulls ahead. An overtaking is one moment, with the passer behind just before it and ahead just after it.
 6. The key pins each report to the moment that it describes, and to no other moment's dot. It shows where each report that lasted begins and ends, on a black-and-white copy too, and no band hides a line, a dot or a pin. The pupil's grid is blank.
 7. A pupil can work the graph out from left to right, without guessing.
-8. A seed and a level always make the same puzzle, in later versions too, so that an old sheet gets a key that's right for it. They keep their riders' names, speeds, graph, and numbered reports with their meanings. The wording may change.
-9. No word is cut off on either page, and every rule is inside its panel. Each page is one A4 page, and the key's grid lies exactly over the sheet's.
+8. A seed and a level always make the same puzzle, in later versions too, so that an old sheet gets a key that's right for it. They keep their riders' names, speeds, graph, and numbered reports with their meanings. The wording may change. `--steps` makes no difference to the puzzle, the sheet or the key.
+9. No word is cut off on any page, and every rule is inside its panel. Each page is one A4 page, and the key's grid lies exactly over the sheet's. Nothing overlaps on the page of steps.
+10. Every reason is true: the reports that it names really rule out that drawing, or that speed given only the steps before. The steps end at the key's graph.
+11. `--check` says "Right" exactly when the drawing is the key's graph or a beginning of it. Beyond quoting reports, it never gives an undrawn leg's speed. It saves nothing.
+12. `--steps` and `--check` each answer within two seconds.
 
 ## Other rules
 - The race lasts a fixed time, and has no finish line. Whoever gets furthest wins.
@@ -25,4 +28,8 @@ None.
 - Speeds are from 1 to 6 km in 10 minutes, and each is at least a third faster than the one before. Nobody rests in the first or the last 10 minutes, though the answer is the only one without knowing that.
 - Bands that share a leg have different widths, unless they cover the very same stretch, when they look like one. A band's pin points to a leg that no other band covers, if it has one. If it hasn't, the report's words tell which of the bands is its own.
 - Two overtakings a few seconds apart have overlapping dots, each with its pin on its own side.
-- Making a puzzle again replaces its two files.
+- Making a puzzle again replaces its two files, and with `--steps` its third. Without `--steps`, a page of steps that's already there is left alone.
+- Reasons read the reports as loosely as the check that only one graph fits. A wait may be longer than is said, and setting off or stopping counts as a change of pace.
+- Of two reasons with equally few reports, the first in number order is given: 1, 4 before 2, 3.
+- The next step is for the rider whose longest reason is shortest, then for the earliest leg, then for the rider named first on the sheet. A hint is for the next step from the pupil's own drawing, which `--steps` may never pass through.
+- In a drawing, a spare comma is ignored, as spare spaces are. A distance is digits alone, so `05` is 5, and `+5` and `5.0` are refused.
