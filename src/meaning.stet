@@ -41,6 +41,11 @@ pub spec fn grows_into(drawn: [Ride], rides: [Ride]) -> Bool {
   drawn.size == rides.size and every rider in 0..drawn.size { begins(drawn[rider], rides[rider]) }
 }
 
+// The race is a way of finishing the drawing by the printed rules.
+pub spec fn finishes(course: Course, drawn: [Ride], rides: [Ride]) -> Bool {
+  fits(course, [], rides) and grows_into(drawn, rides)
+}
+
 // In `rides`, the first leg that's missing from this rider's drawing has this speed.
 pub spec fn goes_on_at(drawn: [Ride], rides: [Ride], rider: Int, speed: Int) -> Bool {
   0 <= rider < min(drawn.size, rides.size)
@@ -124,6 +129,29 @@ pub spec fn overtook_at(ride: [Int], other: [Int], mark: Int, km: Int) -> Bool {
     or (overtook_during(ride, other, mark)
       and (km - ride[mark]) * (other[mark + 1] - other[mark])
         == (km - other[mark]) * (ride[mark + 1] - ride[mark]))
+}
+
+// An overtaking at a post depends only on the legs that touch that post.
+pub proof fn only_legs_at_the_post_matter(
+  ride: [Int],
+  twin: [Int],
+  other: [Int],
+  km: Int,
+  mark: Int,
+) {
+  require ride.size == twin.size == other.size
+  require never_goes_back(ride), never_goes_back(other)
+  require every leg in 0..ride.size - 1 {
+    if ride[leg] <= km <= ride[leg + 1] {
+      ride[leg] == twin[leg] and ride[leg + 1] == twin[leg + 1]
+    }
+  }
+
+  claim if overtook_at(ride, other, mark, km) { overtook_at(twin, other, mark, km) }
+  claim if overtook_at(other, ride, mark, km) { overtook_at(other, twin, mark, km) }
+
+  prove if overtook_at(ride, other, mark, km) { ride[mark] <= km <= ride[mark + 1] }
+  prove if overtook_at(other, ride, mark, km) { ride[mark] <= km <= ride[mark + 1] }
 }
 
 // `is_true` reads a report loosely, which suits showing that no other race fits. This reads it

@@ -98,3 +98,14 @@ pub fn all_rides(legs: Int, speeds: [Int]) -> List<List<Int>> {
 
   rides
 }
+
+// Returns every way of finishing the drawing.
+pub fn all_races(legs: Int, speeds: [Int], drawn: [List<Int>]) -> List<List<List<Int>>> {
+  var races: List<List<List<Int>>> = [[]]
+  for start in drawn {
+    rides = all_rides(legs, speeds).filter(ride => ride.starts_with(start))
+    races = races.flat_map(race => rides.map(ride => race + [ride]))
+  }
+
+  races
+}

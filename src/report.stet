@@ -2,7 +2,10 @@
 //
 // Each report is read loosely. "Waited from minute 20 to 30" allows a longer wait, for instance. A
 // graph that's the only one under this reading is then the only one under any stricter reading too.
-import ./meaning { begins, did, grows_into, is_drawing, is_true, met, never_goes_back }
+import ./meaning {
+  begins, did, grows_into, is_drawing, is_true, met, never_goes_back, only_legs_at_the_post_matter,
+  overtook_at,
+}
 import ./race { Course, Ride, distance, speed_in }
 
 // The time from one mark to a later one.
@@ -70,7 +73,7 @@ spec fn is_start(legs: Int, start: [Int], whole: [Int]) -> Bool {
   start.size > 0 and begins(start, whole) and whole.size == legs + 1 and never_goes_back(whole)
 }
 
-fn Deed.allows(self, legs: Size, ride: [Int]) -> Bool {
+pub fn Deed.allows(self, legs: Size, ride: [Int]) -> Bool {
   claim if result and ride.size == legs + 1 { did(self, ride) }
   claim every whole: List<Int> {
     if is_start(legs, ride, whole) and did(self, whole) { result }
@@ -93,7 +96,7 @@ fn Deed.allows(self, legs: Size, ride: [Int]) -> Bool {
   }
 }
 
-fn Meeting.allows(self, legs: Size, ride: [Int], other: [Int]) -> Bool {
+pub fn Meeting.allows(self, legs: Size, ride: [Int], other: [Int]) -> Bool {
   claim if result and ride.size == other.size == legs + 1 { met(self, ride, other) }
   claim every whole: List<Int>, whole_other: List<Int> {
     if is_start(legs, ride, whole)
@@ -125,6 +128,53 @@ fn Meeting.allows(self, legs: Size, ride: [Int], other: [Int]) -> Bool {
       and every mark in span.from..min(span.to, last) + 1 { ride[mark] == other[mark] }
   }
 }
+
+// Whether two finished rides are the same wherever this meeting could look.
+pub fn Meeting.sees_alike(self, ride: [Int], twin: [Int]) -> Bool {
+  proved require ride.size == twin.size, never_goes_back(ride), never_goes_back(twin)
+  claim if ride == twin { result }
+
+  // Either one can then stand in for the other, on either side of the meeting.
+  claim every other: List<Int> {
+    if result and never_goes_back(other) {
+      met(self, ride, other) == met(self, twin, other)
+        and met(self, other, ride) == met(self, other, twin)
+    }
+  }
+
+  match self {
+    :led(mark, _) => are_level(ride, twin, mark, mark)
+    :overtook_on(mark) => are_level(ride, twin, mark - 1, mark + 1)
+    :overtook_during(leg) | :overtook_halfway(leg) => are_level(ride, twin, leg, leg + 1)
+    :overtook_at(km) => pass_post_alike(ride, twin, km)
+    :joined(span) => are_level(ride, twin, span.from - 1, span.to)
+  }
+}
+
+// Whether the rides are level at all of the race's marks from `first` to `last`.
+fn are_level(ride: [Int], other: [Int], first: Int, last: Int) -> Bool {
+  every mark in max(first, 0)..min(last + 1, ride.size) { ride[mark] == other[mark] }
+}
+
+fn pass_post_alike(ride: [Int], twin: [Int], km: Int) -> Bool {
+  proved require ride.size == twin.size, never_goes_back(ride), never_goes_back(twin)
+  claim if ride == twin { result }
+  claim every other: List<Int>, mark: Int {
+    if result and other.size == ride.size and never_goes_back(other) {
+      overtook_at(ride, other, mark, km) == overtook_at(twin, other, mark, km)
+        and overtook_at(other, ride, mark, km) == overtook_at(other, twin, mark, km)
+    }
+  } by {
+    only_legs_at_the_post_matter(ride, twin, other, km, mark)
+    only_legs_at_the_post_matter(twin, ride, other, km, mark)
+  }
+
+  every leg in 0..ride.size - 1 {
+    are_level(ride, twin, leg, leg + 1) or not (touches(ride, leg, km) or touches(twin, leg, km))
+  }
+}
+
+fn touches(ride: [Int], leg: Int, km: Int) -> Bool { ride[leg] <= km <= ride[leg + 1] }
 
 // Nobody goes backward, so a ride that has passed a post is done with it.
 fn may_yet_be_at(legs: Size, ride: [Int], km: Int) -> Bool {

@@ -1,0 +1,229 @@
+// The ways of finishing a drawing, and a search among them for one that makes some reports true.
+//
+// A few reports leave billions of races open, and may say nothing until the last leg, so a search
+// that draws leg by leg would take hours. This one keeps a list of whole rides for each rider, and
+// lets each report in turn narrow the lists.
+import ./meaning {
+  begins, finishes, is_drawing, is_true, keeps_rules, met, never_goes_back, rules_forbid_going_back,
+}
+import ./race { Course, Race, Ride, distance }
+import ./report { Meeting, Report }
+
+pub type Endings { pub readonly course: Course, pub readonly drawn: Race, rides: List<List<Ride>> }
+  // Taking one ride from each list gives just the races that finish the drawing.
+  claim every race: List<Ride> {
+    finishes(@course, @drawn, race)
+      == (race.size == @rides.size
+        and every rider in 0..race.size { @rides[rider].has(race[rider]) })
+  }
+
+  claim every own in @rides {
+    every ride in own { is_whole(@course, ride) }
+  }
+
+spec fn is_whole(course: Course, ride: [Int]) -> Bool {
+  ride.size == course.legs + 1 and never_goes_back(ride)
+}
+
+pub fn Endings.of(course: Course, drawn: [Ride]) -> Endings {
+  proved require is_drawing(course, drawn)
+  claim result.course == course and result.drawn == drawn
+
+  proof rules_forbid_going_back(course)
+  Endings { course, drawn, rides: drawn.map(start => rides_from(course, start)) }
+}
+
+fn rides_from(course: Course, start: [Int]) -> List<Ride> {
+  proved require keeps_rules(course, start)
+  claim every ride in result { is_ride_from(course, start, ride) }
+  claim every ride: List<Int> {
+    if is_ride_from(course, start, ride) { result.has(ride) }
+  }
+
+  if course.is_finished(start) { return [copy start] }
+  var rides = List<Ride>()
+  for index, speed in course.speeds {
+    invariant every ride in rides { is_ride_from(course, start, ride) }
+    invariant every ride: List<Int> {
+      if is_ride_from(course, start, ride) and any tried in 0..index {
+        ride[start.size] == start[start.size - 1] + course.speeds[tried]
+      } {
+        rides.has(ride)
+      }
+    }
+
+    rides.append(rides_from(course, start + [distance(start) + speed]))
+  }
+
+  rides
+}
+
+spec fn is_ride_from(course: Course, start: [Int], ride: [Int]) -> Bool {
+  keeps_rules(course, ride) and ride.size == course.legs + 1 and begins(start, ride)
+}
+
+// Returns a way of finishing the drawing that makes all of the reports true, if there is one.
+pub fn Endings.race_with(self, reports: [Report]) -> Race? {
+  claim if result is some(race) { finishes(@course, @drawn, race) and are_true(reports, race) }
+  claim every race: List<Ride> {
+    if finishes(@course, @drawn, race) and are_true(reports, race) { result is not none }
+  }
+
+  lists = @rides.map(own => own.map(ride => ride[..]))
+  search(@course, reports, lists.map(own => own[..]))
+}
+
+pub spec fn are_true(reports: [Report], race: [Ride]) -> Bool {
+  every said in reports { is_true(said, race) }
+}
+
+// The rides that a rider may still have.
+type Choice = [[Int]]
+
+spec fn are_whole(course: Course, choices: [Choice]) -> Bool {
+  every own in choices {
+    every ride in own { is_whole(course, ride) }
+  }
+}
+
+spec fn is_among(choices: [Choice], race: [Ride]) -> Bool {
+  race.size == choices.size and every rider in 0..race.size { choices[rider].has(race[rider]) }
+}
+
+fn search(course: Course, reports: [Report], choices: [Choice]) -> Race? {
+  proved require are_whole(course, choices)
+  claim if result is some(race) { is_among(choices, race) and are_true(reports, race) }
+  claim every race: List<Ride> {
+    if is_among(choices, race) and are_true(reports, race) { result is not none }
+  }
+
+  if choices.any(own => own.is_empty()) { return none }
+  next =
+    reports.find_min_by(said => effort(said, choices)) else return choices.map(own => copy own[0])
+  rest = reports[..next] + reports[next + 1..]
+  prove every race: List<Ride> {
+    are_true(reports, race) == (is_true(reports[next], race) and are_true(rest, race))
+  }
+
+  match reports[next] {
+    :solo(rider, deed) => {
+      kept = choices[rider].filter(ride => deed.allows(course.legs, ride))
+      search(course, rest, narrowed(choices, rider, kept))
+    }
+    :pair(rider, other, meeting) => search_by_meeting(course, rider, other, meeting, rest, choices)
+  }
+}
+
+// The easiest report is taken first, since it shortens the lists for the others.
+fn effort(said: Report, choices: [Choice]) -> Int {
+  match said {
+    :solo(_, _) => 0
+    :pair(rider, other, _) => choices[rider].size * choices[other].size
+  }
+}
+
+spec fn is_wanted(choices: [Choice], first: Report, rest: [Report], race: [Ride]) -> Bool {
+  is_among(choices, race) and is_true(first, race) and are_true(rest, race)
+}
+
+// Splits the shorter of the two riders' lists into groups that the meeting can't tell apart, and
+// tries each group with just the rides in the longer list that it could have met.
+fn search_by_meeting(
+  course: Course,
+  rider: Size,
+  other: Size,
+  meeting: Meeting,
+  rest: [Report],
+  choices: [Choice],
+) -> Race? {
+  proved require are_whole(course, choices)
+  claim if result is some(race) { is_wanted(choices, :pair(rider, other, meeting), rest, race) }
+  claim every race: List<Ride> {
+    if is_wanted(choices, :pair(rider, other, meeting), rest, race) { result is not none }
+  }
+
+  (few, many) = if choices[rider].size <= choices[other].size {
+    (rider, other)
+  } else {
+    (other, rider)
+  }
+
+  var untried = copy choices[few]
+  while untried.size > 0 {
+    invariant every ride in untried { choices[few].has(ride) }
+    invariant every race: List<Ride> {
+      if is_wanted(choices, :pair(rider, other, meeting), rest, race) { untried.has(race[few]) }
+    }
+
+    ride = untried[0]
+    group = untried.filter(twin => meeting.sees_alike(ride, twin))
+    grouped = narrowed(choices, few, group)
+    partners = partners_of(course, ride, meeting, few == rider, grouped[many])
+
+    // With this group, the partners are just the rides that make the meeting true.
+    prove every race: List<Ride> {
+      if is_among(grouped, race) {
+        partners.has(race[many]) == met(meeting, race[rider], race[other])
+      }
+    } by {
+      prove is_whole(course, ride) and is_whole(course, race[few]) and is_whole(course, race[many])
+      prove grouped[many].has(race[many]) and meeting.sees_alike(ride, race[few])
+      prove partners.has(race[many])
+        == if few == rider {
+          met(meeting, ride, race[many])
+        } else {
+          met(meeting, race[many], ride)
+        }
+    }
+
+    if search(course, rest, narrowed(grouped, many, partners)) is some(race) { return race }
+    prove every race: List<Ride> {
+      if is_wanted(choices, :pair(rider, other, meeting), rest, race) { not group.has(race[few]) }
+    }
+
+    prove every twin in untried { meeting.sees_alike(ride, twin) == group.has(twin) }
+    spec before = untried
+    untried.retain(twin => not meeting.sees_alike(ride, twin))
+    prove every twin in before { group.has(twin) or untried.has(twin) }
+  }
+
+  none
+}
+
+// Returns the rides that `ride` has the meeting with, as its subject or else as its object.
+fn partners_of(
+  course: Course,
+  ride: [Int],
+  meeting: Meeting,
+  is_subject: Bool,
+  choice: Choice,
+) -> List<[Int]> {
+  proved require is_whole(course, ride), every partner in choice { is_whole(course, partner) }
+  claim every partner in result { choice.has(partner) }
+  claim every partner in choice {
+    result.has(partner)
+      == if is_subject { met(meeting, ride, partner) } else { met(meeting, partner, ride) }
+  }
+
+  if is_subject {
+    return choice.filter(partner => meeting.allows(course.legs, ride, partner))
+  }
+
+  choice.filter(partner => meeting.allows(course.legs, partner, ride))
+}
+
+fn narrowed(choices: [Choice], rider: Int, kept: Choice) -> List<Choice> {
+  proved require 0 <= rider < choices.size, every ride in kept { choices[rider].has(ride) }
+  claim result.size == choices.size
+  claim every course: Course {
+    if are_whole(course, choices) { are_whole(course, result) }
+  }
+
+  claim every race: List<Ride> {
+    is_among(result, race) == (is_among(choices, race) and kept.has(race[rider]))
+  }
+
+  var fewer = copy choices
+  fewer[rider] = kept
+  fewer
+}
