@@ -46,6 +46,29 @@ pub spec fn finishes(course: Course, drawn: [Ride], rides: [Ride]) -> Bool {
   fits(course, [], rides) and grows_into(drawn, rides)
 }
 
+// These are places in the list of reports, each once and in order.
+pub spec fn is_set_of(reports: [Report], cited: [Int]) -> Bool {
+  every at in 0..cited.size {
+    0 <= cited[at] < reports.size and (at == 0 or cited[at - 1] < cited[at])
+  }
+}
+
+// No way of finishing the drawing makes all of the cited reports true.
+pub spec fn rules_out(course: Course, reports: [Report], cited: [Int], drawn: [Ride]) -> Bool {
+  is_set_of(reports, cited) and every rides: List<Ride> {
+    if finishes(course, drawn, rides) {
+      any index in cited { not is_true(reports[index], rides) }
+    }
+  }
+}
+
+// The cited reports rule out the drawing, and no fewer do.
+pub spec fn is_reason(course: Course, reports: [Report], cited: [Int], drawn: [Ride]) -> Bool {
+  rules_out(course, reports, cited, drawn) and every other: List<Int> {
+    if other.size < cited.size { not rules_out(course, reports, other, drawn) }
+  }
+}
+
 // In `rides`, the first leg that's missing from this rider's drawing has this speed.
 pub spec fn goes_on_at(drawn: [Ride], rides: [Ride], rider: Int, speed: Int) -> Bool {
   0 <= rider < min(drawn.size, rides.size)

@@ -1,5 +1,7 @@
 // A slow, plain model of a race, for tests. It watches the riders tick by tick, and calls nothing
 // of the program's.
+import random
+import ./race { Course }
 import ./report { Report }
 
 // Speeds differ by 6 at most, and 1 to 6 all divide 60, so lines only ever cross on a tick.
@@ -108,4 +110,43 @@ pub fn all_races(legs: Int, speeds: [Int], drawn: [List<Int>]) -> List<List<List
   }
 
   races
+}
+
+// Returns, for each way of finishing the drawing, a bit for each report that it makes true.
+fn truths_of(course: Course, reports: [Report], drawn: [List<Int>]) -> List<Int> {
+  races = all_races(course.legs, course.speeds.map(speed => Int(speed)), drawn)
+  Set.of(races.map(race => {
+    List.filled_by(reports.size, at => if is_true(reports[at], race) { 1 << at } else { 0 }).sum()
+  })).keys()
+}
+
+// Returns every set of reports that rules out the drawing, by their places in the list.
+pub fn sets_ruling_out(course: Course, reports: [Report], drawn: [List<Int>]) -> List<List<Int>> {
+  truths = truths_of(course, reports, drawn)
+  List
+    .filled_by(1 << reports.size, bits => bits)
+    .filter(bits => not truths.any(met => (met & bits) == bits))
+    .map(bits => List.filled_by(reports.size, at => at).filter(at => (bits & (1 << at)) != 0))
+}
+
+pub fn reason(course: Course, reports: [Report], drawn: [List<Int>]) -> List<Int>? {
+  sets = sets_ruling_out(course, reports, drawn)
+  fewest = try sets.map(set => set.size).min()
+  sets.filter(set => set.size == fewest).min()
+}
+
+// Returns a drawing that's mostly like the answer, and long enough to try all of its endings.
+pub fn scribble(edit rng: random.Rng, course: Course, answer: [List<Int>]) -> List<List<Int>> {
+  var drawn = answer.map(_ => List.filled(1, 0))
+  left = rng.below(9)
+  while drawn.sum(ride => course.legs + 1 - ride.size) > left {
+    rider = rng.below(drawn.size)
+    leg = drawn[rider].size - 1
+    if leg == course.legs { continue }
+    right = answer[rider][leg + 1] - answer[rider][leg]
+    speed = if rng.below(6) == 0 { course.speeds[rng.below(course.speeds.size)] } else { right }
+    drawn[rider].push(drawn[rider][leg] + speed)
+  }
+
+  drawn
 }
