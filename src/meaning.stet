@@ -76,6 +76,15 @@ pub spec fn goes_on_at(drawn: [Ride], rides: [Ride], rider: Int, speed: Int) -> 
     and rides[rider][drawn[rider].size] == drawn[rider][drawn[rider].size - 1] + speed
 }
 
+// `longer` is the drawing with this rider's next leg at this speed, and nothing else added.
+pub spec fn adds_leg(drawn: [Ride], rider: Int, speed: Int, longer: [Ride]) -> Bool {
+  grows_into(drawn, longer)
+    and goes_on_at(drawn, longer, rider, speed)
+    and every each in 0..drawn.size {
+      longer[each].size == drawn[each].size + if each == rider { 1 } else { 0 }
+    }
+}
+
 pub proof fn some_speed_comes_next(course: Course, reports: [Report], drawn: [Ride]) {
   require is_drawing(course, drawn)
 

@@ -150,3 +150,31 @@ pub fn scribble(edit rng: random.Rng, course: Course, answer: [List<Int>]) -> Li
 
   drawn
 }
+
+// A rider's next leg, with its right speed, and each wrong one with its reason.
+pub data Move { rider: Int, leg: Int, speed: Int, wrong: List<(Int, List<Int>)> }
+
+pub fn next_move(
+  course: Course,
+  reports: [Report],
+  answer: [List<Int>],
+  drawn: [List<Int>],
+) -> Move? {
+  var moves = List<Move>()
+  for rider, ride in drawn {
+    leg = ride.size - 1
+    if leg == course.legs { continue }
+    speed = answer[rider][leg + 1] - answer[rider][leg]
+    wrong = course.speeds.sorted().filter(other => other != speed).map(other => {
+      var tried = copy drawn
+      tried[rider].push(ride[leg] + other)
+      (Int(other), reason(course, reports, tried) else panic("only one graph fits"))
+    })
+
+    moves.push(Move { rider, leg, speed, wrong })
+  }
+
+  copy moves.min_by(
+    move => (move.wrong.map(((_, why)) => why.size).max() else 0, move.leg, move.rider)
+  )
+}
