@@ -1,4 +1,4 @@
-// bicycle-race [--level LEVEL] [--seed N] [--out FOLDER]
+// bicycle-race [--level LEVEL] [--seed N] [--out FOLDER] [--steps]
 //
 // Makes a puzzle, saves its sheet and its key as SVG, and prints it as text.
 import cli
@@ -9,12 +9,15 @@ import ./grid { Grid }
 import ./key { draw_key }
 import ./maker { Level }
 import ./sheet { draw_sheet }
+import ./tutor { tell_steps, working_text }
+import ./working { work_out }
 
 // Makes a puzzle in which a race reporter's words determine each cyclist's graph.
 data Options {
   level: Level = :medium,  // how hard the puzzle is
   seed: u64?,              // the puzzle's number, which is random if it's left out
   out: cli.File?,          // where to save the pictures, if not in this folder
+  steps: Bool,             // also print the working, with a reason against each wrong speed
 }
 
 Options is cli.Cli {
@@ -29,7 +32,7 @@ claim before io.save(_, _, _) { maker.make returned _ }
 claim before io.write_stdout(_) { maker.make returned _ }
 claim never uses files except [io.make_folders, io.save]
 
-fn run(level: Level, seed: u64, folder: Path) {
+fn run(level: Level, seed: u64, folder: Path, has_steps: Bool) {
   var rng = random.new(seed)
   made = maker.make(edit rng, level)
   told = commentate(edit rng, made.puzzle)
@@ -40,7 +43,12 @@ fn run(level: Level, seed: u64, folder: Path) {
   io.make_folders(folder)
   io.save("{folder}/{stem}-sheet.svg", draw_sheet(grid, told, name))
   io.save("{folder}/{stem}-key.svg", draw_key(grid, made, told, name))
-  io.write_stdout("{name}\n\n{told.page(grid.course)}")
+  var text = "{name}\n\n{told.page(grid.course)}"
+  if has_steps {
+    text.add("\n{working_text(tell_steps(told, work_out(made.puzzle)))}")
+  }
+
+  io.write_stdout(text)
   io.print_error("Saved {stem}-sheet.svg and {stem}-key.svg")
 }
 
@@ -48,6 +56,9 @@ fn main() -> u8 {
   options = cli.read<Options>("bicycle-race") catch e { return cli.report(e) }
   seed = options.seed else u64(Random.below(random_seeds))
   folder: Path = if options.out is some(out) { out.path() } else { "." }
-  run(options.level, seed, folder) catch e { return io.report(1, "bicycle-race: {e}") }
+  run(options.level, seed, folder, options.steps) catch e {
+    return io.report(1, "bicycle-race: {e}")
+  }
+
   0
 }

@@ -383,3 +383,103 @@ test "the pages are right with four speeds, or a seed of 20 digits" with scenari
   seed: u64 = each(12, 18446744073709551615)
   with_tool(() => check_handout(make_handout(:hard, seed), :hard, seed))
 }
+
+const easy_7_with_steps = """
+  Puzzle 7 (easy)
+
+  Lena and Pia raced to see who could get furthest in 40 minutes. Draw each rider's line.
+
+  Everyone starts together at 0 km, and nobody goes backward.
+  Riders only change speed, stop or set off at the marked times, every 10 minutes.
+  To overtake is to go straight past. Catching up and riding alongside doesn't count.
+  A rider who is pedalling is moving, never stopped. To catch up is to come level from behind.
+  The reporter didn't see everything, but exactly one graph fits.
+  The only speeds are: stopped, 3 km in 10 minutes, 5 km in 10 minutes.
+
+   1. At minute 10, Lena was 2 km ahead of Pia.
+   2. Lena waited at the 5 km post for 20 minutes, letting some ducks cross.
+   3. Pia overtook Lena, going from behind at minute 20 to ahead at minute 30!
+   4. Pia sped up at minute 30.
+   5. At minute 40, Lena was trailing Pia by 3 km.
+
+  Working
+  Step 1: Lena rides 5 km from minute 0 to 10. Not stopped (report 1), nor 3 km (report 1).
+  Step 2: Pia rides 3 km from minute 0 to 10. Not stopped (report 1), nor 5 km (report 1).
+  Step 3: Lena is stopped from minute 10 to 20. Not 3 km (report 2), nor 5 km (report 2).
+  Step 4: Pia is stopped from minute 10 to 20. Not 3 km (report 3), nor 5 km (report 3).
+  Step 5: Lena is stopped from minute 20 to 30. Not 3 km (report 2), nor 5 km (report 2).
+  Step 6: Pia rides 3 km from minute 20 to 30. Not stopped (report 3), nor 5 km (report 4).
+  Step 7: Lena rides 3 km from minute 30 to 40. Not stopped (report 5), nor 5 km (report 5).
+  Step 8: Pia rides 5 km from minute 30 to 40. Not stopped (report 4), nor 3 km (report 4).
+
+  """
+
+const hard_16_with_steps = """
+  Puzzle 16 (hard)
+
+  Finn, Gita and Mo raced to see who could get furthest in 60 minutes. Draw each rider's line.
+
+  Everyone starts together at 0 km, and nobody goes backward.
+  Riders only change speed, stop or set off at the marked times, every 10 minutes.
+  To overtake is to go straight past. Catching up and riding alongside doesn't count.
+  A rider who is pedalling is moving, never stopped. To catch up is to come level from behind.
+  The reporter didn't see everything, but exactly one graph fits.
+  The only speeds are: stopped, 1 km in 10 minutes, 2 km in 10 minutes, 6 km in 10 minutes.
+
+   1. Finn and Mo rode side by side from the start until minute 20.
+   2. Finn and Gita rode side by side from the start until minute 30.
+   3. After 20 minutes, Gita had covered 12 km.
+   4. From minute 20 to minute 40, Gita pedalled along at one steady speed.
+   5. Finn overtook Mo, going from behind at minute 30 to ahead at minute 40!
+   6. At minute 40, Mo ran out of puff and slowed down.
+   7. Finn waited from minute 40 to minute 50, queueing for an ice cream.
+   8. From minute 40 to minute 60, Mo pedalled along at one steady speed.
+   9. From minute 40 to minute 60, Gita pedalled along at one steady speed.
+  10. At minute 50, Gita was spotted at the 16 km post.
+  11. At minute 60, Mo was trailing Finn by 7 km.
+
+  Working
+  Step 1: Gita rides 6 km from minute 0 to 10. Not stopped (report 3), nor 1 km (report 3), nor 2 km (report 3).
+  Step 2: Finn rides 6 km from minute 0 to 10. Not stopped (report 2), nor 1 km (report 2), nor 2 km (report 2).
+  Step 3: Mo rides 6 km from minute 0 to 10. Not stopped (report 1), nor 1 km (report 1), nor 2 km (report 1).
+  Step 4: Gita rides 6 km from minute 10 to 20. Not stopped (report 3), nor 1 km (report 3), nor 2 km (report 3).
+  Step 5: Finn rides 6 km from minute 10 to 20. Not stopped (report 2), nor 1 km (report 2), nor 2 km (report 2).
+  Step 6: Mo rides 6 km from minute 10 to 20. Not stopped (report 1), nor 1 km (report 1), nor 2 km (report 1).
+  Step 7: Finn rides 1 km from minute 20 to 30. Not stopped (reports 2, 4), nor 2 km (reports 5, 6, 8), nor 6 km (report 5).
+  Step 8: Gita rides 1 km from minute 20 to 30. Not stopped (report 2), nor 2 km (report 2), nor 6 km (report 2).
+  Step 9: Gita rides 1 km from minute 30 to 40. Not stopped (report 4), nor 2 km (report 4), nor 6 km (report 4).
+  Step 10: Gita rides 2 km from minute 40 to 50. Not stopped (report 9), nor 1 km (report 10), nor 6 km (report 10).
+  Step 11: Gita rides 2 km from minute 50 to 60. Not stopped (report 9), nor 1 km (report 9), nor 6 km (report 9).
+  Step 12: Mo rides 2 km from minute 20 to 30. Not stopped (report 5), nor 1 km (report 5), nor 6 km (reports 5, 6).
+  Step 13: Finn rides 6 km from minute 30 to 40. Not stopped (report 5), nor 1 km (report 5), nor 2 km (reports 5, 6).
+  Step 14: Finn is stopped from minute 40 to 50. Not 1 km (report 7), nor 2 km (report 7), nor 6 km (report 7).
+  Step 15: Mo rides 2 km from minute 30 to 40. Not stopped (report 6), nor 1 km (reports 6, 8), nor 6 km (report 5).
+  Step 16: Mo rides 1 km from minute 40 to 50. Not stopped (report 8), nor 2 km (report 6), nor 6 km (report 6).
+  Step 17: Finn rides 6 km from minute 50 to 60. Not stopped (report 11), nor 1 km (report 11), nor 2 km (report 11).
+  Step 18: Mo rides 1 km from minute 50 to 60. Not stopped (report 8), nor 2 km (report 8), nor 6 km (report 8).
+
+  """
+
+test "--steps prints the working after the puzzle" with scenarios {
+  (arguments, printed) = each(
+    ("--level easy --seed 7", easy_7_with_steps),
+    ("--level hard --seed 16", hard_16_with_steps),
+  )
+  with_tool(() => {
+    result = run_command("{arguments} --steps")
+    expect result.exit_code == 0 and result.stdout == printed
+  })
+}
+
+test "--steps makes no difference to the puzzle, the sheet or the key" (level: Level, seed: u64)
+    with scenarios {
+  with_tool(() => {
+    plain = run_command("--level {level.name} --seed {seed} --out plain")
+    worked = run_command("--level {level.name} --seed {seed} --out worked --steps")
+    expect worked.stdout.starts_with("{plain.stdout}\nWorking\nStep 1: ")
+    for page in ["sheet", "key"] {
+      name = "race-{level.name}-{seed}-{page}.svg"
+      expect saved("worked/{name}") == saved("plain/{name}")
+    }
+  })
+}
