@@ -5,7 +5,7 @@ import ./grid { Grid, Spot, label, line, polyline }
 import ./maker { Made }
 import ./pins { draw_pins }
 import ./race { Ride, distance, minute_of, winner }
-import ./sheet { margin, page }
+import ./sheet { margin, page, top_panel }
 
 const name_height = 16.0
 
@@ -13,7 +13,7 @@ pub fn draw_key(grid: Grid, made: Made, told: Commentary, name: Str) -> Text {
   rides = made.puzzle.answer
   first = winner(rides) else panic("an invented race has a winner")
   result = "{told.names[first]} won, covering {distance(rides[first])} km in {minute_of(grid.course.legs)} minutes."
-  var parts: List<Html> = [label("", Spot { x: margin, y: 94.0 }, result), grid.draw()]
+  var parts: List<Html> = [top_panel(), label("", Spot { x: margin, y: 94.0 }, result), grid.draw()]
   parts.push(
     table_row(0, "Minute", List.filled_by(grid.course.legs + 1, mark => "{minute_of(mark)}"))
   )

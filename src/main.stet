@@ -9,6 +9,7 @@ import ./grid { Grid }
 import ./key { draw_key }
 import ./maker { Level }
 import ./sheet { draw_sheet }
+import ./steps_page { draw_steps }
 import ./tutor { tell_steps, working_text }
 import ./working { work_out }
 
@@ -17,7 +18,7 @@ data Options {
   level: Level = :medium,  // how hard the puzzle is
   seed: u64?,              // the puzzle's number, which is random if it's left out
   out: cli.File?,          // where to save the pictures, if not in this folder
-  steps: Bool,             // also print the working, with a reason against each wrong speed
+  steps: Bool,             // also print the working, leg by leg, and save it as a third page
 }
 
 Options is cli.Cli {
@@ -44,12 +45,16 @@ fn run(level: Level, seed: u64, folder: Path, has_steps: Bool) {
   io.save("{folder}/{stem}-sheet.svg", draw_sheet(grid, told, name))
   io.save("{folder}/{stem}-key.svg", draw_key(grid, made, told, name))
   var text = "{name}\n\n{told.page(grid.course)}"
+  var saved = "{stem}-sheet.svg and {stem}-key.svg"
   if has_steps {
-    text.add("\n{working_text(tell_steps(told, work_out(made.puzzle)))}")
+    steps = tell_steps(told, work_out(made.puzzle))
+    io.save("{folder}/{stem}-steps.svg", draw_steps(grid.course, steps, told, name))
+    text.add("\n{working_text(steps)}")
+    saved = "{stem}-sheet.svg, {stem}-key.svg and {stem}-steps.svg"
   }
 
   io.write_stdout(text)
-  io.print_error("Saved {stem}-sheet.svg and {stem}-key.svg")
+  io.print_error("Saved {saved}")
 }
 
 fn main() -> u8 {

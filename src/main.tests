@@ -5,10 +5,10 @@ import ./pupil { pencil_in }
 import ./puzzle { Puzzle }
 import ./reader {
   Place, axes_of, bands_on, check_band_ends, pins_on, read_sheet, rides_on, row_of, sentences_on,
-  slopes_on,
+  slopes_on, steps_on,
 }
 import ./report { Report }
-import ./svg { Area, Picture, Shape }
+import ./svg { Area, Picture, Shape, Xy }
 
 fn with_tool(scene: fn()) {
   scenarios.run(main, autostart: false, files: [("taken", "a file")], scene)
@@ -482,4 +482,54 @@ test "--steps makes no difference to the puzzle, the sheet or the key" (level: L
       expect saved("worked/{name}") == saved("plain/{name}")
     }
   })
+}
+
+test "only --steps saves a page of steps, which it names and replaces" with scenarios {
+  with_tool(() => {
+    plain = run_command("--level easy --seed 7 --out class")
+    expect plain.stderr == "Saved race-easy-7-sheet.svg and race-easy-7-key.svg\n"
+    expect read_file("class/race-easy-7-steps.svg") is none
+
+    write_file("class/race-easy-7-steps.svg", "scribbles")
+    worked = run_command("--level easy --seed 7 --out class --steps")
+    expect worked.stderr
+      == "Saved race-easy-7-sheet.svg, race-easy-7-key.svg and race-easy-7-steps.svg\n"
+    expect saved("class/race-easy-7-steps.svg").starts_with("<svg ")
+  })
+}
+
+test "if the page of steps can't be saved, it says so and prints no puzzle" with scenarios {
+  scenarios.run(main, autostart: false, files: [("race-easy-7-steps.svg/inside", "")], () => {
+    failed = run_command("--level easy --seed 7 --steps")
+    expect failed.exit_code == 1
+      and failed.stdout == ""
+      and failed.stderr.contains("race-easy-7-steps.svg")
+  })
+}
+
+fn check_steps_page(level: Level, seed: u64) {
+  printed = run_command("--level {level.name} --seed {seed} --steps").stdout
+  page = svg.open(saved("race-{level.name}-{seed}-steps.svg"))
+  _ = page.saying("Puzzle {seed} ({level.name})")
+  _ = page.saying(
+    printed.lines().first_where(line => line.starts_with("The only speeds"))
+      else panic("it has speeds")
+  )
+  expect sentences_on(page) == sentences_on(svg.open(saved("race-{level.name}-{seed}-sheet.svg")))
+  expect steps_on(page).join("\n")
+    == printed.lines().filter(line => line.starts_with("Step ")).join("\n")
+  expect page.corner == Xy { x: 794.0, y: 1123.0 } or sentences_on(page).size > 14
+}
+
+test "any page of steps has the name, the speeds, the reports and the printed steps" (
+  level: Level,
+  seed: u64,
+) with scenarios {
+  with_tool(() => check_steps_page(level, seed))
+}
+
+test "the page of steps is right with long reasons, a long commentary or a seed of 20 digits"
+    with scenarios {
+  seed: u64 = each(2138, 7275, 583, 18446744073709551615)
+  with_tool(() => check_steps_page(:hard, seed))
 }

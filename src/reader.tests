@@ -2,7 +2,7 @@
 // It uses some of the program's types, and calls none of its code.
 import ./race { Course, Speed }
 import ./report { Report, Span }
-import ./svg { Picture, Shape, Xy }
+import ./svg { Area, Picture, Shape, Xy }
 
 // Where the lines that are numbered 0 and `minutes`, and 0 and `km`, cross on the page.
 pub data Axes { origin: Xy, corner: Xy, minutes: Int, km: Int }
@@ -384,4 +384,41 @@ pub fn row_of(key: Picture, heading: Str) -> List<(F64, Text)> {
   start = key.saying(heading).at()
   cells = key.texts().filter(text => text.at().y == start.y and text.at().x > start.x)
   cells.map(cell => (cell.at().x, cell.words))
+}
+
+// Returns the steps, reading down the page. It fails unless every word is inside the margins, dark
+// and clear of the others, and each step is in large type and wholly on a panel or off them all.
+pub fn steps_on(page: Picture) -> List<Text> {
+  texts = page.texts().sorted_by(text => text.at().y)
+  printable = Area {
+    from: Xy { x: 20.0, y: 20.0 },
+    to: Xy { x: page.corner.x - 40.0, y: page.corner.y - 20.0 },
+  }
+
+  for index, text in texts {
+    expect printable.holds(text.word_area()) and text.darkness("fill") > 128.0
+    expect not texts[..index].any(other => other.word_area().overlaps(text.word_area()))
+  }
+
+  first = texts.find_where(text => text.words.starts_with("Step 1: ")) else panic("it has steps")
+  heading = page.saying("From our reporter at the race")
+  var steps = List<Text>()
+  for text in texts[first..].filter(text => text.at().y < heading.at().y) {
+    expect text.type_size() >= 13.0
+    for rect in page.all("rect", "panel") {
+      panel = Area { from: rect.points[0], to: rect.points[1] }
+      if panel.overlaps(text.word_area()) {
+        expect panel.holds(text.word_area())
+          and page.shapes.first_where(shape => shape == rect or shape == text) == rect
+      }
+    }
+
+    if text.words.starts_with("Step ") {
+      steps.push(text.words)
+    } else {
+      steps[steps.size - 1].add(" {text.words}")
+    }
+  }
+
+  steps
 }

@@ -1,4 +1,4 @@
-// The pupil's sheet, and the parts of the page that the key shares with it.
+// The pupil's sheet, and the parts of the page that the key and the working share with it.
 import markup
 import ./commentary { Commentary, rules, speeds_rule }
 import ./grid { Grid, Spot, label, px }
@@ -10,12 +10,19 @@ const page_width = 794.0
 const page_height = 1123.0
 pub const margin = 48.0
 
+// A page's own part is between these heights.
+pub const body_top = 108.0
+pub const body_bottom = 766.0
+
 const reports_top = 822.0
 const reports_height = 264.0
 
 // The sheet is given only the grid and the words, so it has no way to show the answer.
 pub fn draw_sheet(grid: Grid, told: Commentary, name: Str) -> Text {
-  var parts: List<Html> = [label("", Spot { x: margin, y: 94.0 }, told.task(grid.course))]
+  var parts: List<Html> = [
+    top_panel(),
+    label("", Spot { x: margin, y: 94.0 }, told.task(grid.course)),
+  ]
   for index, rule in [speeds_rule(grid.course)] + rules {
     class = if index == 0 { "rule bold" } else { "rule" }
     parts.push(label(class, Spot { x: margin + 14.0, y: 124.0 + 16.0 * F64(index) }, rule))
@@ -30,15 +37,31 @@ pub fn badge(at: Spot, number: Int) -> Html {
   "<circle class='badge' cx='{px(at.x)}' cy='{px(at.y)}' r='9'/>{digits}"
 }
 
-// Puts a heading and a panel above the body, and the reports below it.
-pub fn page(title: Str, name: Str, body: Html, told: Commentary) -> Text {
-  // If the reports don't fit at their closest, the whole drawing shrinks to stay on the paper.
+pub fn panel(top: F64, height: F64) -> Html {
+  "<rect class='panel' x='{margin}' y='{px(top)}' width='{page_width - 2.0 * margin}' height='{px(height)}' rx='8'/>\n"
+}
+
+// The sheet has its rules here, and the key its table.
+pub fn top_panel() -> Html { panel(body_top, 104.0) }
+
+// Puts a heading above the body, and the reports below it.
+pub fn page(
+  title: Str,
+  name: Str,
+  body: Html,
+  told: Commentary,
+  body_end: F64 = body_bottom,
+) -> Text {
+  // If the body runs over, or the reports don't fit at their closest, the whole drawing shrinks to
+  // stay on the paper.
+  overrun = if body_end > body_bottom { body_end - body_bottom } else { 0.0 }
+  top = reports_top + overrun
   spacing = (reports_height / F64(told.lines.size)).clamp(20.0, 30.0)
   overflow = spacing * F64(told.lines.size - 1) - reports_height
-  height = if overflow > 0.0 { page_height + overflow } else { page_height }
+  height = page_height + overrun + if overflow > 0.0 { overflow } else { 0.0 }
   var reports = List<Html>()
   for index, words in told.lines {
-    at = Spot { x: margin + 9.0, y: reports_top + spacing * F64(index) - 5.0 }
+    at = Spot { x: margin + 9.0, y: top + spacing * F64(index) - 5.0 }
     reports.push(badge(at, index + 1))
     reports.push(label("report", at.moved(19.0, 5.0), words))
   }
@@ -53,10 +76,9 @@ pub fn page(title: Str, name: Str, body: Html, told: Commentary) -> Text {
     <path stroke='#c2410c' d='M12 28H29L45 11H23ZM29 28L21 5M52 28L43 3'/>
     <path d='M17 5H26M43 3H50q4 2 0 6'/>
     </g>
-    <rect class='panel' x='{margin}' y='108' width='{page_width - 2.0 * margin}' height='104' rx='8'/>
     {body}
-    {label("bold", Spot { x: margin, y: reports_top - 30.0 }, "From our reporter at the race")}
-    {label("small end", Spot { x: page_width - margin, y: reports_top - 30.0 }, name)}
+    {label("bold", Spot { x: margin, y: top - 30.0 }, "From our reporter at the race")}
+    {label("small end", Spot { x: page_width - margin, y: top - 30.0 }, name)}
     {reports}</svg>
 
     """
