@@ -21,6 +21,12 @@ pub spec fn keeps_rules(course: Course, ride: [Int]) -> Bool {
   }
 }
 
+// Each rider has a line from the start, which isn't too long, but may go at any speed.
+pub spec fn is_attempt(course: Course, rides: [Ride]) -> Bool {
+  rides.size == course.riders
+    and every ride in rides { 1 <= ride.size <= course.legs + 1 and ride[0] == 0 }
+}
+
 pub spec fn never_goes_back(ride: [Int]) -> Bool {
   every later in 0..ride.size {
     every earlier in 0..later { ride[earlier] <= ride[later] }

@@ -43,6 +43,26 @@ pub fn reason_for(course: Course, reports: [Report], drawn: [Ride], most: Size) 
   none
 }
 
+// Returns all of the reports that rule out the drawing by themselves.
+pub fn lone_reasons(course: Course, reports: [Report], drawn: [Ride]) -> Cited {
+  proved require is_drawing(course, drawn)
+  claim every index: Int {
+    result.has(index) == rules_out(course, reports, [index], drawn)
+  }
+
+  endings = Endings.of(course, drawn)
+  var cited: Cited = []
+  for index in 0..reports.size {
+    invariant every other: Int {
+      cited.has(other) == (other < index and rules_out(course, reports, [other], drawn))
+    }
+
+    if truths_with(endings, reports, [index]) is none { cited.push(index) }
+  }
+
+  cited
+}
+
 // Some way of finishing the drawing makes all of the marked reports true.
 spec fn is_ending(course: Course, reports: [Report], drawn: [Ride], truths: [Bool]) -> Bool {
   truths.size == reports.size and any race: List<Ride> {
