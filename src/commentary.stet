@@ -82,10 +82,13 @@ fn tell_meeting(meeting: Meeting, name: Str, other: Str, is_plain: Bool) -> Text
   }
 }
 
-pub fn Commentary.task(self, course: Course) -> Text {
+pub fn Commentary.riders(self) -> Text {
   last = @names.size - 1
-  riders = "{@names[..last].join(", ")} and {@names[last]}"
-  "{riders} raced to see who could get furthest in {minute_of(course.legs)} minutes. Draw each rider's line."
+  "{@names[..last].join(", ")} and {@names[last]}"
+}
+
+pub fn Commentary.task(self, course: Course) -> Text {
+  "{@riders()} raced to see who could get furthest in {minute_of(course.legs)} minutes. Draw each rider's line."
 }
 
 fn speed_label(speed: Speed) -> Text {
