@@ -104,6 +104,11 @@ pub fn Commentary.page(self, course: Course) -> Text {
   var page = "{@task(course)}\n\n"
   for rule in rules { page.add("{rule}\n") }
   page.add("{speeds_rule(course)}\n\n")
-  for index, line in @lines { page.add("{"{index + 1}".pad_start(2)}. {line}\n") }
+  for index in 0..@lines.size { page.add(@numbered(index)) }
   page
+}
+
+// Returns a report's line as the puzzle prints it.
+pub fn Commentary.numbered(self, index: Int) -> Text {
+  "{"{index + 1}".pad_start(2)}. {@lines[index]}\n"
 }

@@ -1,16 +1,21 @@
 // bicycle-race [--level LEVEL] [--seed N] [--out FOLDER] [--steps]
+// bicycle-race [--level LEVEL] --seed N --check DRAWING
 //
-// Makes a puzzle, saves its sheet and its key as SVG, and prints it as text.
+// Makes a puzzle, saves its sheet and its key as SVG, and prints it as text. With --check, it
+// prints a verdict on a pupil's drawing of that puzzle instead.
 import cli
 import io
 import random
-import ./commentary { commentate }
+import system
+import ./attempt { Unreadable, read_attempt }
+import ./commentary { Commentary, commentate }
 import ./grid { Grid }
 import ./key { draw_key }
-import ./maker { Level }
+import ./maker { Level, Made }
 import ./sheet { draw_sheet }
 import ./steps_page { draw_steps }
-import ./tutor { tell_steps, working_text }
+import ./tutor { tell_steps, verdict_text, working_text }
+import ./verdict { judge }
 import ./working { work_out }
 
 // Makes a puzzle in which a race reporter's words determine each cyclist's graph.
@@ -19,10 +24,16 @@ data Options {
   seed: u64?,              // the puzzle's number, which is random if it's left out
   out: cli.File?,          // where to save the pictures, if not in this folder
   steps: Bool,             // also print the working, leg by leg, and save it as a third page
+  // save nothing, but judge each rider's km at the marked times, as in "Lena 0 5 5, Pia 0 3", or
+  // give a first hint for "" (needs --seed)
+  check: Text?,
 }
+  where check is none or seed is not none, "--check needs --seed, the number on the pupil's sheet",
+    check is none or not steps, "--check can't be used with --steps",
+    check is none or out is none, "--check saves nothing, so it can't be used with --out"
 
 Options is cli.Cli {
-  level as "-l --level", seed as "-s --seed N", out as "-o --out FOLDER"
+  level as "-l --level", seed as "-s --seed N", out as "-o --out FOLDER", check as "--check DRAWING"
 }
 
 // A random seed is short enough to copy from a printed sheet.
@@ -33,12 +44,19 @@ claim before io.save(_, _, _) { maker.make returned _ }
 claim before io.write_stdout(_) { maker.make returned _ }
 claim never uses files except [io.make_folders, io.save]
 
-fn run(level: Level, seed: u64, folder: Path, has_steps: Bool) {
+fn puzzle_for(level: Level, seed: u64) -> (Made, Commentary) {
   var rng = random.new(seed)
   made = maker.make(edit rng, level)
   told = commentate(edit rng, made.puzzle)
+  (made, told)
+}
+
+fn name_of(level: Level, seed: u64) -> Text { "Puzzle {seed} ({level.name})" }
+
+fn hand_out(level: Level, seed: u64, folder: Path, has_steps: Bool) {
+  (made, told) = puzzle_for(level, seed)
   grid = Grid.for_race(made.puzzle.course, made.puzzle.answer)
-  name = "Puzzle {seed} ({level.name})"
+  name = name_of(level, seed)
 
   stem = "race-{level.name}-{seed}"
   io.make_folders(folder)
@@ -57,12 +75,30 @@ fn run(level: Level, seed: u64, folder: Path, has_steps: Bool) {
   io.print_error("Saved {saved}")
 }
 
+fn check(level: Level, seed: u64, typed: Str) {
+  (made, told) = puzzle_for(level, seed)
+  verdict = judge(made.puzzle, read_attempt(typed, made.puzzle.course, told))
+  io.write_stdout("{name_of(level, seed)}\n\n{verdict_text(told, verdict)}")
+}
+
+fn run(options: Options) {
+  // Checking a drawing saves nothing.
+  claim if options.check is not none { io.save never called and io.make_folders never called }
+
+  seed = options.seed else u64(Random.below(random_seeds))
+  if options.check is some(typed) { return check(options.level, seed, typed) }
+  folder: Path = if options.out is some(out) { out.path() } else { "." }
+  hand_out(options.level, seed, folder, options.steps)
+}
+
 fn main() -> u8 {
   options = cli.read<Options>("bicycle-race") catch e { return cli.report(e) }
-  seed = options.seed else u64(Random.below(random_seeds))
-  folder: Path = if options.out is some(out) { out.path() } else { "." }
-  run(options.level, seed, folder, options.steps) catch e {
-    return io.report(1, "bicycle-race: {e}")
+  run(options) catch e {
+    return match e {
+      Unreadable(fault) =>
+        io.report(2, "bicycle-race: --check: {system.unquoted_line(fault.message)}")
+      io.Error(reason) => io.report(1, "bicycle-race: {reason}")
+    }
   }
 
   0

@@ -533,3 +533,137 @@ test "the page of steps is right with long reasons, a long commentary or a seed 
   seed: u64 = each(2138, 7275, 583, 18446744073709551615)
   with_tool(() => check_steps_page(:hard, seed))
 }
+
+// Returns what's printed after the title.
+fn verdict_on(level: Level, seed: u64, drawing: Str) -> Text {
+  result = run_command("--level {level.name} --seed {seed} --check '{drawing}'")
+  expect result.exit_code == 0 and result.stderr == ""
+  copy result.stdout.strip_prefix("Puzzle {seed} ({level.name})\n\n") else panic("it has a title")
+}
+
+test "--check lists the legs that aren't at a printed speed" with scenarios {
+  with_tool(() => {
+    expect verdict_on(:easy, 7, "Pia 0 3 2 5, Lena 0 5 9 9 20") == """
+      Lena can't go from 5 km to 9 km between minutes 10 and 20.
+      Lena can't go from 9 km to 20 km between minutes 30 and 40.
+      Pia can't go from 3 km to 2 km between minutes 10 and 20.
+
+      """
+  })
+}
+
+test "--check lists the reports that each rule out a drawing" with scenarios {
+  with_tool(() => {
+    expect verdict_on(:easy, 7, "Lena 0 5 5 8 11, Pia 0 3 3 6 9") == """
+      Each report below rules out this drawing:
+       2. Lena waited at the 5 km post for 20 minutes, letting some ducks cross.
+       3. Pia overtook Lena, going from behind at minute 20 to ahead at minute 30!
+       4. Pia sped up at minute 30.
+       5. At minute 40, Lena was trailing Pia by 3 km.
+
+      """
+  })
+}
+
+test "--check gives the reason if no report is enough alone" with scenarios {
+  with_tool(() => {
+    expect verdict_on(:medium, 3, "Mo 0 1") == """
+      Together, the reports below rule out this drawing:
+       3. Mo slowed down at minute 10.
+       7. With a ring of the bell, Nia overtook Mo at minute 30!
+      10. At minute 50, Nia was spotted at the 13 km post.
+
+      """
+  })
+}
+
+test "--check gives a hint for a right drawing that isn't finished" with scenarios {
+  with_tool(() => {
+    expect verdict_on(:medium, 3, "nia 0 1 2 7 12 13,  JUN 0 1 2 2") == """
+      Right so far. Next, try Mo from minute 0 to 10, using:
+       3. Mo slowed down at minute 10.
+       7. With a ring of the bell, Nia overtook Mo at minute 30!
+
+      """
+  })
+}
+
+test "--check says when a right drawing is finished" with scenarios {
+  with_tool(() => {
+    expect verdict_on(:easy, 7, "Pia 0 3 3 6 11, Lena 0 5 5 5 8") == """
+      Right! That's the whole race.
+
+      """
+  })
+}
+
+test "--check gives a first hint for a blank grid" with scenarios {
+  with_tool(() => {
+    expect verdict_on(:easy, 7, "") == """
+      Right so far. Next, try Lena from minute 0 to 10, using:
+       1. At minute 10, Lena was 2 km ahead of Pia.
+
+      """
+  })
+}
+
+test "--check exits with 2 and no verdict if it's misused, and says why" with scenarios {
+  (arguments, complaint) = each(
+    ("--check ''", "--seed"),
+    ("--seed 7 --check '' --steps", "--steps"),
+    ("--seed 7 --check '' --out class", "--out"),
+    ("--seed 7 --check 'Lena 0 5, Omar 0 3'", "Lena and Pia"),
+    ("--seed 7 --check 'Lena 0 5, lena 0 5'", "twice"),
+    ("--seed 7 --check 'Lena 0 9, Pia'", "missing"),
+    ("--seed 7 --check 'Lena 5 5'", "begin with 0"),
+    ("--seed 7 --check 'Lena 0 5 5 5 8 8'", "5 marked times"),
+    ("--seed 7 --check 'Lena 0 100'", "0 to 99"),
+  )
+  with_tool(() => {
+    result = run_command("--level easy {arguments}")
+    expect result.exit_code == 2 and result.stdout == "" and result.stderr.contains(complaint)
+  })
+}
+
+test "--help describes --steps and --check" with scenarios {
+  with_tool(() => {
+    help = run_command("--help").stdout
+    expect help.contains("--steps") and help.contains("--check DRAWING")
+    expect help.contains("the working") and help.contains("Lena 0 5 5, Pia 0 3")
+  })
+}
+
+// This goes by the words on the pages and the screen, as a pupil and a teacher would.
+test "a pupil who follows the hints takes the printed steps to the key's graph" (
+  level: Level,
+  seed: u64,
+) with scenarios {
+  with_tool(() => {
+    handout = make_handout(level, seed)
+    names = read_sheet(handout.sheet).names
+    rides = rides_on(handout.key)
+    printed = run_command("--level {level.name} --seed {seed} --steps").stdout
+    var typed = names.map(name => "{name} 0"), legs_drawn = names.map(_ => 0)
+    for step in printed.lines().filter(line => line.starts_with("Step ")) {
+      (action, some(reasons)) = step.cut('.') else panic("a step is two sentences")
+      rider = names.find_where(name => action.contains(": {name} ")) else panic("it's someone's")
+      leg = legs_drawn[rider]
+      when = "from minute {10 * leg} to {10 * leg + 10}"
+      km = rides[rider][leg + 1] - rides[rider][leg]
+      expect action.ends_with(if km == 0 { " is stopped {when}" } else { " rides {km} km {when}" })
+
+      cited = reasons.split('(')
+        .list()[1..]
+        .flat_map(rest => rest.cut(')').0.split_in(ascii_set(" ,")).list())
+      quoted = handout.printed.lines()
+        .filter(line => cited.has(line.trim().cut('.').0) and not line.is_empty())
+      expect verdict_on(level, seed, typed.join(", "))
+        == "Right so far. Next, try {names[rider]} {when}, using:\n{quoted.join("\n")}\n"
+
+      typed[rider].add(" {rides[rider][leg + 1]}")
+      legs_drawn[rider] += 1
+    }
+
+    expect verdict_on(level, seed, typed.join(", ")) == "Right! That's the whole race.\n"
+  })
+}
