@@ -4,7 +4,8 @@
 // that draws leg by leg would take hours. This one keeps a list of whole rides for each rider, and
 // lets each report in turn narrow the lists.
 import ./meaning {
-  begins, finishes, is_drawing, is_true, keeps_rules, met, never_goes_back, rules_forbid_going_back,
+  begins, can_stand_in, finishes, is_drawing, is_true, keeps_rules, met, never_goes_back,
+  rules_forbid_going_back,
 }
 import ./race { Course, Race, Ride, distance }
 import ./report { Meeting, Report }
@@ -156,7 +157,7 @@ fn search_by_meeting(
     }
 
     ride = untried[0]
-    group = untried.filter(twin => meeting.sees_alike(ride, twin))
+    group = group_of(course, ride, meeting, untried)
     grouped = narrowed(choices, few, group)
     partners = partners_of(course, ride, meeting, few == rider, grouped[many])
 
@@ -167,13 +168,7 @@ fn search_by_meeting(
       }
     } by {
       prove is_whole(course, ride) and is_whole(course, race[few]) and is_whole(course, race[many])
-      prove grouped[many].has(race[many]) and meeting.sees_alike(ride, race[few])
-      prove partners.has(race[many])
-        == if few == rider {
-          met(meeting, ride, race[many])
-        } else {
-          met(meeting, race[many], ride)
-        }
+      prove grouped[many].has(race[many]) and can_stand_in(meeting, ride, race[few])
     }
 
     if search(course, rest, narrowed(grouped, many, partners)) is some(race) { return race }
@@ -181,13 +176,24 @@ fn search_by_meeting(
       if is_wanted(choices, :pair(rider, other, meeting), rest, race) { not group.has(race[few]) }
     }
 
-    prove every twin in untried { meeting.sees_alike(ride, twin) == group.has(twin) }
     spec before = untried
+    spec tried = group
     untried.retain(twin => not meeting.sees_alike(ride, twin))
-    prove every twin in before { group.has(twin) or untried.has(twin) }
+    prove every twin in before { tried.has(twin) or untried.has(twin) }
   }
 
   none
+}
+
+// Returns the rides that the meeting can't tell from `ride`.
+fn group_of(course: Course, ride: [Int], meeting: Meeting, choice: Choice) -> List<[Int]> {
+  proved require is_whole(course, ride), every twin in choice { is_whole(course, twin) }
+  claim every twin in result { choice.has(twin) and can_stand_in(meeting, ride, twin) }
+  claim every twin in choice {
+    if meeting.sees_alike(ride, twin) { result.has(twin) }
+  }
+
+  choice.filter(twin => meeting.sees_alike(ride, twin))
 }
 
 // Returns the rides that `ride` has the meeting with, as its subject or else as its object.

@@ -169,6 +169,16 @@ pub spec fn overtook_at(ride: [Int], other: [Int], mark: Int, km: Int) -> Bool {
         == (km - other[mark]) * (ride[mark + 1] - ride[mark]))
 }
 
+// Either ride would do as well as the other, on either side of the meeting.
+pub spec fn can_stand_in(meeting: Meeting, ride: [Int], twin: [Int]) -> Bool {
+  every other: List<Int> {
+    if never_goes_back(other) {
+      met(meeting, ride, other) == met(meeting, twin, other)
+        and met(meeting, other, ride) == met(meeting, other, twin)
+    }
+  }
+}
+
 // An overtaking at a post depends only on the legs that touch that post.
 pub proof fn only_legs_at_the_post_matter(
   ride: [Int],

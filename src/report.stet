@@ -3,8 +3,8 @@
 // Each report is read loosely. "Waited from minute 20 to 30" allows a longer wait, for instance. A
 // graph that's the only one under this reading is then the only one under any stricter reading too.
 import ./meaning {
-  begins, did, grows_into, is_drawing, is_true, met, never_goes_back, only_legs_at_the_post_matter,
-  overtook_at,
+  begins, can_stand_in, did, grows_into, is_drawing, is_true, met, never_goes_back,
+  only_legs_at_the_post_matter, overtook_at,
 }
 import ./race { Course, Ride, distance, speed_in }
 
@@ -133,14 +133,7 @@ pub fn Meeting.allows(self, legs: Size, ride: [Int], other: [Int]) -> Bool {
 pub fn Meeting.sees_alike(self, ride: [Int], twin: [Int]) -> Bool {
   proved require ride.size == twin.size, never_goes_back(ride), never_goes_back(twin)
   claim if ride == twin { result }
-
-  // Either one can then stand in for the other, on either side of the meeting.
-  claim every other: List<Int> {
-    if result and never_goes_back(other) {
-      met(self, ride, other) == met(self, twin, other)
-        and met(self, other, ride) == met(self, other, twin)
-    }
-  }
+  claim if result { can_stand_in(self, ride, twin) }
 
   match self {
     :led(mark, _) => are_level(ride, twin, mark, mark)
