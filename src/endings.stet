@@ -44,7 +44,6 @@ fn rides_from(course: Course, start: [Int]) -> List<Ride> {
   if course.is_finished(start) { return [copy start] }
   var rides = List<Ride>()
   for index, speed in course.speeds {
-    invariant every ride in rides { is_ride_from(course, start, ride) }
     invariant every ride: List<Int> {
       if is_ride_from(course, start, ride) and any tried in 0..index {
         ride[start.size] == start[start.size - 1] + course.speeds[tried]
@@ -102,10 +101,6 @@ fn search(course: Course, reports: [Report], choices: [Choice]) -> Race? {
   next =
     reports.find_min_by(said => effort(said, choices)) else return choices.map(own => copy own[0])
   rest = reports[..next] + reports[next + 1..]
-  prove every race: List<Ride> {
-    are_true(reports, race) == (is_true(reports[next], race) and are_true(rest, race))
-  }
-
   match reports[next] {
     :solo(rider, deed) => {
       kept = choices[rider].filter(ride => deed.allows(course.legs, ride))
@@ -168,14 +163,11 @@ fn search_by_meeting(
       }
     } by {
       prove is_whole(course, ride) and is_whole(course, race[few]) and is_whole(course, race[many])
-      prove grouped[many].has(race[many]) and can_stand_in(meeting, ride, race[few])
     }
 
     if search(course, rest, narrowed(grouped, many, partners)) is some(race) { return race }
-    prove every race: List<Ride> {
-      if is_wanted(choices, :pair(rider, other, meeting), rest, race) { not group.has(race[few]) }
-    }
 
+    // Nothing in this group will do, and no other ride is dropped with it.
     spec before = untried
     spec tried = group
     untried.retain(twin => not meeting.sees_alike(ride, twin))

@@ -198,8 +198,10 @@ pub proof fn only_legs_at_the_post_matter(
   claim if overtook_at(ride, other, mark, km) { overtook_at(twin, other, mark, km) }
   claim if overtook_at(other, ride, mark, km) { overtook_at(other, twin, mark, km) }
 
-  prove if overtook_at(ride, other, mark, km) { ride[mark] <= km <= ride[mark + 1] }
-  prove if overtook_at(other, ride, mark, km) { ride[mark] <= km <= ride[mark + 1] }
+  // Whichever of the two overtakes, `ride` passes the post in that leg.
+  prove if overtook_at(ride, other, mark, km) or overtook_at(other, ride, mark, km) {
+    ride[mark] <= km <= ride[mark + 1]
+  }
 }
 
 // `is_true` reads a report loosely, which suits showing that no other race fits. This reads it

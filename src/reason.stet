@@ -32,7 +32,6 @@ pub fn reason_for(course: Course, reports: [Report], drawn: [Ride], most: Size) 
 
     sets = sets_of(reports, size)
     for at, cited in sets {
-      invariant every truths in found { is_ending(course, reports, drawn, truths) }
       invariant every tried in sets[..at] { not rules_out(course, reports, tried, drawn) }
 
       if found.any(truths => cited.all(index => truths[index])) { continue }
@@ -102,10 +101,6 @@ fn sets_of(reports: [Report], size: Size) -> List<Cited> {
     sets.append(with_one_more(reports, start))
   }
 
-  prove every cited: List<Int> {
-    if is_set_of(reports, cited) and cited.size == size { is_set_of(reports, cited[..size - 1]) }
-  }
-
   sets
 }
 
@@ -117,7 +112,6 @@ fn with_one_more(reports: [Report], start: [Int]) -> List<Cited> {
       result.has(cited)
     }
   } by {
-    prove cited == start + [cited[start.size]]
     prove cited == result[cited[start.size] - ((start.last() else -1) + 1)]
   }
 

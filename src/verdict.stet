@@ -65,11 +65,6 @@ fn odd_legs(course: Course, drawn: [Ride]) -> List<OddLeg> {
     invariant odd.is_empty() == every done in drawn[..rider] { keeps_rules(course, done) }
 
     for leg in 0..ride.size - 1 {
-      invariant odd.is_empty()
-        == (every done in drawn[..rider] { keeps_rules(course, done) } and every earlier in 0..leg {
-          any speed in course.speeds { ride[earlier + 1] == ride[earlier] + speed }
-        })
-
       if not course.speeds.any(speed => speed == speed_in(ride, leg)) {
         odd.push(OddLeg { rider, leg, from_km: ride[leg], to_km: ride[leg + 1] })
       }

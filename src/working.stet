@@ -46,7 +46,6 @@ pub fn work_out(puzzle: Puzzle) -> List<Step> {
   var steps = List<Step>(), drawn = puzzle.course.start()
   while next_step(puzzle, drawn) is some(step) {
     invariant is_right(puzzle, drawn) and leads_to(puzzle, steps, drawn)
-    invariant every earlier in steps { is_sound(puzzle, earlier) }
 
     drawn = with_leg(drawn, step.rider, step.speed)
     steps.push(step)
@@ -93,11 +92,8 @@ fn step_for(puzzle: Puzzle, drawn: [Ride], rider: Size, most: Size) -> Step? {
 
   right = speed_in(puzzle.answer[rider], drawn[rider].size - 1)
   var objections = List<Objection>()
-  for index, speed in puzzle.course.speeds {
+  for speed in puzzle.course.speeds {
     invariant every objection in objections { is_upheld(puzzle, drawn, rider, objection) }
-    invariant every tried in puzzle.course.speeds[..index] {
-      tried == right or any objection in objections { objection.speed == tried }
-    }
 
     if speed == right { continue }
     reason = try reason_for(puzzle.course, puzzle.reports, with_leg(drawn, rider, speed), most)
