@@ -29,7 +29,7 @@ None.
 - Bands that share a leg have different widths, unless they cover the very same stretch, when they look like one. A band's pin points to a leg that no other band covers, if it has one. If it hasn't, the report's words tell which of the bands is its own.
 - Two overtakings a few seconds apart have overlapping dots, each with its pin on its own side.
 - Making a puzzle again replaces its two files, and with `--steps` its third. Without `--steps`, a page of steps that's already there is left alone.
-- Reasons read the reports as loosely as the check that only one graph fits. A wait may be longer than is said, and setting off or stopping counts as a change of pace.
 - Of two reasons with equally few reports, the first in number order is given: 1, 4 before 2, 3.
 - The next step is for the rider whose longest reason is shortest, then for the earliest leg, then for the rider named first on the sheet. A hint is for the next step from the pupil's own drawing, which `--steps` may never pass through.
-- In a drawing, a spare comma is ignored, as spare spaces are. A distance is digits alone, so `05` is 5, and `+5` and `5.0` are refused.
+- In a drawing, a spare comma is ignored, as spare spaces are. A distance is digits alone, so `05` is 5, and `+5` and `5.0` are refused. If `--check` is given twice, the last one counts, as with any option.
+- On the page of steps, a step is in its rider's colour from the key. Reasons that are too long for one line get a line each, and the page's drawing shrinks if they then don't fit.

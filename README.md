@@ -28,6 +28,34 @@ Every option can be left out. The level is then medium, the seed is random, and 
 
 It exits with 2 for a wrong option, and with 1 if it can't save or print.
 
+## Showing the working
+
+Add `--steps` to print, after the puzzle, every step from the blank grid to the finished race:
+
+    Step 3: Lena is stopped from minute 10 to 20. Not 3 km (report 2), nor 5 km (report 2).
+
+Each step draws one rider's next leg. Each wrong speed has a *reason*: the fewest reports that rule it out, given only the steps before. Reports *rule out* a drawing if no way of finishing it by the printed rules makes them all true. The next step is always one whose longest reason is shortest.
+
+It also saves a third A4 page, **race-easy-7-steps.svg**, with the speeds, the steps and the numbered reports. The puzzle, the sheet and the key are the same as without it.
+
+## Helping a pupil who is stuck or wrong
+
+Give the level and the seed from the pupil's sheet, and each rider's kilometres at the marked times, as far as they're drawn:
+
+    --level easy --seed 7 --check "Lena 0 5 5, Pia 0 3"
+
+Riders can be in any order and any letter case. One who's left out has drawn nothing, so `--check ""` asks for a first hint. It saves nothing, prints the first of these that applies, and exits with 0:
+
+| The drawing | What's printed |
+|-|-|
+| has legs that aren't at a printed speed | `Lena can't go from 5 km to 9 km between minutes 10 and 20.`, for each |
+| is ruled out by one report alone | `Each report below rules out this drawing:`, and every such report |
+| is otherwise wrong | `Together, the reports below rule out this drawing:`, and its reason |
+| is finished | `Right! That's the whole race.` |
+| is right so far | `Right so far. Next, try Pia from minute 10 to 20, using:`, and the reports in that step's reasons. It doesn't give the speed |
+
+It exits with 2, and says why, if there's no `--seed`, if there's `--steps` or `--out`, or if a rider is repeated or unknown. So it does if a rider's distances are missing, don't begin with 0, outnumber the marked times, or aren't whole numbers from 0 to 99.
+
 ## How sure it is
 
 **Checked for every puzzle, as it's made.** It's proved that nothing is saved until a puzzle has passed these checks, and that the checks can't pass a puzzle wrongly:
@@ -42,15 +70,19 @@ It exits with 2 for a wrong option, and with 1 if it can't save or print.
 - A wait, a steady stretch or a spell side by side is reported whole. Setting off and stopping aren't called speeding up and slowing down, and riders who stop together aren't said to ride side by side.
 - No report of overtaking is true of a rider who never gets ahead, or at any time or post where the two ride alongside each other, or of a rider whose only lead comes from riding alongside and then pulling ahead for good.
 - The model of a pupil never guesses: each leg that it draws is part of every race that fits.
+- Each step of the working draws a leg of the answer, and has a reason against every other speed. The steps begin at the blank grid and end at the answer.
+- Every reason is true, and no fewer reports would do. The reports named rule out that drawing, or that speed given only the steps before. They're read as loosely as above.
+- `--check` calls a drawing right exactly when it's the answer or a beginning of it, and finished exactly when it's the whole answer. When it lists the reports that each rule out a drawing, it lists just those, and all of them. It saves nothing.
 
-**Where the proofs stop.** They're about the race and the reports as data, with the meanings in src/meaning.stet. They say nothing of the words or the pictures that are made from that data, or of whether the maker finishes. A pupil who gives the words other meanings may find a second graph, or none. So the printed rules say what overtaking, pedalling and catching up mean.
+**Where the proofs stop.** They're about the race and the reports as data, with the meanings in src/meaning.stet. They say nothing of the words or the pictures that are made from that data, of how a typed drawing is matched to the riders, or of whether the maker and the searches finish. A pupil who gives the words other meanings may find a second graph, or none. So the printed rules say what overtaking, pedalling and catching up mean.
 
-**Only tested.** For a few hundred seeds, `stet test --thorough` reads the two saved pages as a person would, by the words and the axes' numbers that are printed on them:
+**Only tested.** For a few hundred seeds, `stet test --thorough` reads the saved pages as a person would, by the words and the axes' numbers that are printed on them:
 
 - The sheet has all the rules, a blank numbered grid, and slopes that match their labels. Solving it from its words gives the lines on the key.
 - The key's names, table and winner agree with its lines, and the pin with each report's number is on the moment that the report describes, clear of other moments' dots.
 - Both ends of every band show, in black and white too, and bands are under the lines, dots and pins.
 - The lines and words are on the paper, the rules and the key's table are inside their panels, and the style sheet gives them ink. A sentence's width is a cautious estimate, from its letters and its type size.
+- The page of steps has the name, the speeds, the reports and the printed steps, with no word cut off or overlapping another.
 
 These are only tested too:
 
@@ -58,6 +90,10 @@ These are only tested too:
 - The maker always finds a puzzle that passes the checks.
 - A seed and a level go on making the same puzzle. The tests hold over 150 seeds to their puzzles, including the example above.
 - The model of a pupil thinks only as far ahead as the level allows.
+- Which of two equal reasons is given, which rider's step comes next, and which reports a hint quotes. A slow model that tries every race checks these when 8 legs or fewer are left to draw, which covers all of an easy puzzle. Before that, there's only one hard puzzle's working and two medium verdicts to compare with.
+- A hint's words don't give the speed, and following the hints takes a pupil through the printed steps to the key's graph.
+- `--steps` leaves the puzzle, the sheet and the key as they are.
+- `--steps` and `--check` answer within two seconds. The slowest found in about 20,000 hard puzzles took about a quarter of a second, and test/slowest.sh runs some of those.
 - The exit codes, and the rest of the rules in NOTES.md.
 
 **Not checked.** No test draws a page in a real viewer, so none would notice if a viewer put in a typeface much wider than Arial. No real pupil has tried the levels.
