@@ -90,7 +90,7 @@ These are only tested too:
 - The maker always finds a puzzle that passes the checks.
 - A seed and a level go on making the same puzzle. The tests hold over 150 seeds to their puzzles, including the example above.
 - The model of a pupil thinks only as far ahead as the level allows.
-- Which of two equal reasons is given, which rider's step comes next, and which reports a hint quotes. A slow model that tries every race checks these when 8 legs or fewer are left to draw, which covers all of an easy puzzle. Before that, there's only one hard puzzle's working and two medium verdicts to compare with.
+- Which of two equal reasons is given, which rider's step comes next, and which reports a hint quotes. A slow model that tries every race checks these when 8 legs or fewer are left to draw, which covers all of an easy puzzle. Earlier in a race, they're only compared with a few worked examples.
 - A hint's words don't give the speed, and following the hints takes a pupil through the printed steps to the key's graph.
 - `--steps` leaves the puzzle, the sheet and the key as they are.
 - `--steps` and `--check` answer within two seconds. The slowest found in about 20,000 hard puzzles took about a quarter of a second, and test/slowest.sh runs some of those.
