@@ -638,6 +638,7 @@ test "a pupil who follows the hints takes the printed steps to the key's graph" 
   level: Level,
   seed: u64,
 ) with scenarios {
+  set_time_limit(120s)  // It runs the tool once for each step.
   with_tool(() => {
     handout = make_handout(level, seed)
     names = read_sheet(handout.sheet).names
