@@ -1,7 +1,7 @@
 # Notes
 
 ## Open questions about the spec
-None.
+- Is "exactly halfway between minute 15 and minute 30" the wording that the owner wants? The ticket for `--every` stretches every time, but with 15 an overtaking "at minute 15" would be at minute 22.5, and SPEC.md has only whole numbers (rule 4). Rounding would make the report false, and leaving out "halfway" could let a second graph fit. So that report names the marks on either side. With 10 or 20 it gives the minute.
 
 ## Rules that must always hold
 1. Exactly one graph fits the reports and the printed speeds, and it's the one on the key. The printed rules say what overtaking, pedalling and catching up mean, so that those words leave no room for another.
@@ -11,11 +11,12 @@ None.
 5. Catching up and riding alongside someone is never reported as overtaking, even if the rider then pulls ahead. An overtaking is one moment, with the passer behind just before it and ahead just after it.
 6. The key pins each report to the moment that it describes, and to no other moment's dot. It shows where each report that lasted begins and ends, on a black-and-white copy too, and no band hides a line, a dot or a pin. The pupil's grid is blank.
 7. A pupil can work the graph out from left to right, without guessing.
-8. A seed and a level always make the same puzzle, in later versions too, so that an old sheet gets a key that's right for it. They keep their riders' names, speeds, graph, and numbered reports with their meanings. The wording may change. `--steps` makes no difference to the puzzle, the sheet or the key.
+8. A seed and a level always make the same puzzle, in later versions too, so that an old sheet gets a key that's right for it. They keep their riders' names, speeds, graph, and numbered reports with their meanings. The wording may change. `--steps` makes no difference to the puzzle, the sheet or the key. `--every` changes only the times and the puzzle's name: the lines and pins, and the grid's size and place, are the same. With `--every 10`, everything is as it is without the option.
 9. No word is cut off on any page, and every rule is inside its panel. Each page is one A4 page, and the key's grid lies exactly over the sheet's. Nothing overlaps on the page of steps.
 10. Every reason is true: the reports that it names really rule out that drawing, or that speed given only the steps before. The steps end at the key's graph.
 11. `--check` says "Right" exactly when the drawing is the key's graph or a beginning of it. Beyond quoting reports, it never gives an undrawn leg's speed. It saves nothing.
 12. `--steps` and `--check` each answer within two seconds.
+13. A drawing gets the same verdict, citing the same report numbers, whatever `--every` is.
 
 ## Other rules
 - The race lasts a fixed time, and has no finish line. Whoever gets furthest wins.
@@ -23,9 +24,11 @@ None.
 - The model of a pupil needs every report. A sharper solver may find one to spare.
 - Reports are listed in the order that things happened, though a pupil doesn't need to use that. Nor do they need to use the grid's height, which is the next multiple of 5 km above the winner.
 - An event is told once, and there's at most one gap for each marked time.
-- An overtaking between marks is given by its minute only if that's halfway, and by its post only if that's a whole kilometre. One that isn't halfway may be given by the marks on either side.
+- An overtaking between marks is given by its minute only if that's halfway and a whole number, and by its post only if that's a whole kilometre. One that isn't halfway may be given by the marks on either side.
 - "Sped up" and "slowed down" are never said of setting off or stopping, and riders who stop together aren't said to ride side by side.
-- Speeds are from 1 to 6 km in 10 minutes, and each is at least a third faster than the one before. Nobody rests in the first or the last 10 minutes, though the answer is the only one without knowing that.
+- Speeds are from 1 to 6 km in a leg, whatever `--every` is, and each is at least a third faster than the one before. Nobody rests in the first or the last leg, though the answer is the only one without knowing that.
+- The grid has a faint, unnumbered line halfway between marks, even where that isn't a whole minute.
+- `--every` takes just `10`, `15` or `20` as they're written here, so `015` and `15.0` are refused.
 - Bands that share a leg have different widths, unless they cover the very same stretch, when they look like one. A band's pin points to a leg that no other band covers, if it has one. If it hasn't, the report's words tell which of the bands is its own.
 - Two overtakings a few seconds apart have overlapping dots, each with its pin on its own side.
 - Making a puzzle again replaces its two files, and with `--steps` its third. Without `--steps`, a page of steps that's already there is left alone.
