@@ -3,11 +3,14 @@
 // A fact has to be true however strictly it's read. So a wait or a steady stretch is reported
 // whole, and stopping or setting off again isn't called a change of pace.
 import ./meaning { bends_at, did_strictly, is_strictly_true, met_strictly, never_goes_back }
-import ./race { Ride, minute_of, speed_in }
+import ./race { Ride, speed_in }
 import ./report { Deed, Meeting, Report, Span, crosses, crosses_at, passes_on }
 
-// A place on the graph.
-pub data Point { minute: F64, km: F64 }
+// A place on the graph. Its time is in tenths of a leg, so it doesn't depend on a leg's minutes.
+pub data Point { tenths: F64, km: F64 }
+
+// Returns the place that's this many legs from the start.
+pub fn Point.at(legs: F64, km: Int) -> Point { Point { tenths: 10.0 * legs, km: F64(km) } }
 
 // A report and the part of the graph that it describes. That's one point for a moment, the two
 // riders' points for a gap, and a point at each mark for something that lasted.
@@ -34,9 +37,7 @@ pub fn facts_of(race: [Ride]) -> List<Fact> {
   facts
 }
 
-fn point_on(ride: [Int], mark: Int) -> Point {
-  Point { minute: F64(minute_of(mark)), km: F64(ride[mark]) }
-}
+fn point_on(ride: [Int], mark: Int) -> Point { Point.at(F64(mark), ride[mark]) }
 
 fn points_along(ride: [Int], span: Span) -> List<Point> {
   List.filled_by(span.to - span.from + 1, index => point_on(ride, span.from + index))
@@ -126,7 +127,7 @@ fn overtakings(ride: [Int], other: [Int]) -> List<(Meeting, List<Point>)> {
     ahead = ride[leg + 1] - other[leg + 1]
     share = F64(behind) / F64(behind + ahead)
     crossing = Point {
-      minute: F64(minute_of(leg)) + share * F64(minute_of(1)),
+      tenths: 10.0 * F64(leg) + 10.0 * share,
       km: F64(ride[leg]) + share * F64(speed_in(ride, leg)),
     }
 

@@ -26,20 +26,21 @@ pub fn Grid.for_race(course: Course, rides: [Ride]) -> Grid {
 
 pub fn Grid.spot(self, point: Point) -> Spot {
   Spot {
-    x: left + width_with_fan * point.minute / F64(minute_of(@course.legs + 1)),
+    x: left + width_with_fan * point.tenths / (10.0 * F64(@course.legs + 1)),
     y: bottom - (bottom - top) * point.km / F64(@top_km),
   }
 }
 
-pub fn Grid.at(self, minute: Int, km: Int) -> Spot {
-  @spot(Point { minute: F64(minute), km: F64(km) })
-}
+pub fn Grid.at(self, mark: Int, km: Int) -> Spot { @spot(Point.at(F64(mark), km)) }
+
+// Returns the spot that's this many half legs from the start.
+fn Grid.at_halves(self, halves: Int, km: Int) -> Spot { @spot(Point.at(F64(halves) / 2.0, km)) }
 
 pub fn Grid.along(self, ride: [Int]) -> List<Spot> {
-  List.filled_by(ride.size, mark => @at(minute_of(mark), ride[mark]))
+  List.filled_by(ride.size, mark => @at(mark, ride[mark]))
 }
 
-pub fn Grid.right(self) -> F64 { @at(minute_of(@course.legs), 0).x }
+pub fn Grid.right(self) -> F64 { @at(@course.legs, 0).x }
 
 // Whether a circle around this spot is inside the grid.
 pub fn Grid.holds(self, spot: Spot, radius: F64) -> Bool {
@@ -75,7 +76,7 @@ pub fn label(class: Str, at: Spot, words: Str) -> Html {
 }
 
 pub fn Grid.draw(self) -> Html {
-  end = minute_of(@course.legs)
+  end = @course.legs
   var parts = List<Html>()
   for km in 0..=@top_km {
     is_bold = km % km_per_bold_line == 0
@@ -86,19 +87,19 @@ pub fn Grid.draw(self) -> Html {
   }
 
   // An overtaking may be reported halfway between two marks, so there's a faint line there too.
-  for minute in 0..=end by leg_minutes / 2 {
-    is_mark = minute % leg_minutes == 0
-    foot = @at(minute, 0)
-    parts.push(line(if is_mark { "major" } else { "minor" }, foot, @at(minute, @top_km)))
+  for halves in 0..=2 * end {
+    is_mark = halves % 2 == 0
+    foot = @at_halves(halves, 0)
+    parts.push(line(if is_mark { "major" } else { "minor" }, foot, @at_halves(halves, @top_km)))
     if is_mark {
       parts.push(line("axis", foot, foot.moved(0.0, 6.0)))
-      parts.push(label("minute bold", foot.moved(0.0, 20.0), "{minute}"))
+      parts.push(label("minute bold", foot.moved(0.0, 20.0), "{minute_of(halves / 2)}"))
     }
   }
 
   parts.push(line("axis", @at(0, 0), @at(end, 0)))
   parts.push(line("axis", @at(0, 0), @at(0, @top_km)))
-  parts.push(label("minute", @at(end / 2, 0).moved(0.0, 40.0), "Time (minutes)"))
+  parts.push(label("minute", @at_halves(end, 0).moved(0.0, 40.0), "Time (minutes)"))
   parts.push(label("", Spot { x: left - 36.0, y: top - 14.0 }, "Distance (km)"))
   Html.join(parts)
 }
@@ -109,15 +110,13 @@ pub fn Grid.draw_fan(self) -> Html {
   origin = @at(0, 0).moved(shift, 0.0)
   var parts = List<Html>()
   for speed in @course.speeds {
-    tip = @at(leg_minutes, speed).moved(shift, 0.0)
+    tip = @at(1, speed).moved(shift, 0.0)
     parts.push(line("slope", origin, tip))
     parts.push(label("small", tip.moved(6.0, 4.0), "{speed} km"))
   }
 
   fastest = @course.speeds.max() else panic("a course has speeds")
   parts.push(label("bold", @at(0, fastest).moved(shift, -20.0), "Slopes to use"))
-  parts.push(
-    label("minute small", @at(leg_minutes / 2, 0).moved(shift, 20.0), "{leg_minutes} minutes")
-  )
+  parts.push(label("minute small", @at_halves(1, 0).moved(shift, 20.0), "{leg_minutes} minutes"))
   Html.join(parts)
 }

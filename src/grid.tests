@@ -8,8 +8,8 @@ test "the grid reaches past the winner, to a bold line" {
 test "time runs to the right, and distance runs up" {
   grid = Grid { course, top_km: 10 }
   expect grid.at(0, 0) == Spot { x: 84.0, y: 720.0 }
-  expect grid.at(20, 5) == Spot { x: 320.0, y: 485.0 }
-  expect grid.at(40, 10) == Spot { x: 556.0, y: 250.0 }
+  expect grid.at(2, 5) == Spot { x: 320.0, y: 485.0 }
+  expect grid.at(4, 10) == Spot { x: 556.0, y: 250.0 }
 }
 
 test "each slope in the fan is one leg wide, and as high as its speed" {

@@ -52,7 +52,7 @@ fn table_row(row: Int, heading: Str, cells: [Text]) -> Html {
 
 // Returns where to write each name: at the end of the line, or lower if that place is taken.
 fn finish_spots(grid: Grid, rides: [Ride]) -> List<Spot> {
-  end = minute_of(grid.course.legs)
+  end = grid.course.legs
   var spots = rides.map(ride => grid.at(end, distance(ride)).moved(14.0, 5.0))
   order = List.filled_by(rides.size, rider => rider).sorted_by(rider => -distance(rides[rider]))
   for place in 1..order.size {

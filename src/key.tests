@@ -20,7 +20,7 @@ test "the key's lines read back as the answer" {
   for rider, ride in made.puzzle.answer {
     expect lines[rider].size == 2 * ride.size
     for mark, km in ride {
-      spot = grid.at(mark * 10, km)
+      spot = grid.at(mark, km)
       expect (lines[rider][2 * mark] - spot.x).abs() < 0.01
       expect (lines[rider][2 * mark + 1] - spot.y).abs() < 0.01
     }

@@ -9,7 +9,7 @@ test "a puzzle's reports are true, in order, enough for a pupil, and all needed"
   expect puzzle.reports == facts.map(fact => fact.report)
   expect puzzle.reports.all(said => model.is_true(said, puzzle.answer))
   expect facts
-    .map(fact => fact.points[0].minute.round().to_int() else panic("it's finite"))
+    .map(fact => fact.points[0].tenths.round().to_int() else panic("it's finite"))
     .is_sorted()
   expect pencil_in(puzzle.course, puzzle.reports, level.foresight) == puzzle.answer
   for index in 0..puzzle.reports.size {
