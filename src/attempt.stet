@@ -1,7 +1,8 @@
 // Reads a pupil's attempt at the graph, such as "Lena 0 5 5, Pia 0 3".
 import ./commentary { Commentary }
 import ./meaning { is_attempt }
-import ./race { Course, Race, Ride, minute_of }
+import ./race { Course, Race, Ride }
+import ./timing { Timing }
 
 const max_km = 99
 
@@ -22,13 +23,13 @@ pub fn read_attempt(typed: Str, course: Course, told: Commentary) -> Race {
     name = told.names[rider]
     if named.has(rider) { fail Unreadable { message: "{name} is given twice." } }
     named.add(rider)
-    drawn[rider] = read_ride(words[1..], course, name)
+    drawn[rider] = read_ride(words[1..], course, name, told.timing)
   }
 
   drawn
 }
 
-fn read_ride(words: [Str], course: Course, name: Str) -> Ride {
+fn read_ride(words: [Str], course: Course, name: Str, timing: Timing) -> Ride {
   claim if succeeds { 1 <= result.size <= course.legs + 1 and result[0] == 0 }
 
   var ride: Ride = []
@@ -48,7 +49,7 @@ fn read_ride(words: [Str], course: Course, name: Str) -> Ride {
 
   if ride.size > course.legs + 1 {
     fail Unreadable {
-      message: "{name} has {ride.size} distances, but there are only {course.legs + 1} marked times, from minute 0 to {minute_of(course.legs)}.",
+      message: "{name} has {ride.size} distances, but there are only {course.legs + 1} marked times, from minute 0 to {timing.minute_of(course.legs)}.",
     }
   }
 

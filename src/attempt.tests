@@ -1,7 +1,11 @@
 const course = Course { riders: 3, legs: 2, speeds: [0, 3, 5] }
 
 fn read_typed(typed: Str) -> Race {
-  read_attempt(typed, course, Commentary { names: ["Jun", "Mo", "Nia"], lines: [] })
+  read_attempt(typed, course, Commentary {
+    names: ["Jun", "Mo", "Nia"],
+    lines: [],
+    timing: :every_10,
+  })
 }
 
 test "riders come in any order and any letter case, and spare spaces and commas don't matter" {

@@ -2,7 +2,8 @@
 // can lay one over the other.
 import markup
 import ./facts { Point }
-import ./race { Course, Ride, distance, leg_minutes, minute_of }
+import ./race { Course, Ride, distance }
+import ./timing { Timing }
 
 // A place on the page, in pixels from its top left corner.
 pub data Spot { x: F64, y: F64 }
@@ -75,7 +76,7 @@ pub fn label(class: Str, at: Spot, words: Str) -> Html {
   "<text class='{class}' x='{px(at.x)}' y='{px(at.y)}'>{words}</text>\n"
 }
 
-pub fn Grid.draw(self) -> Html {
+pub fn Grid.draw(self, timing: Timing) -> Html {
   end = @course.legs
   var parts = List<Html>()
   for km in 0..=@top_km {
@@ -93,7 +94,7 @@ pub fn Grid.draw(self) -> Html {
     parts.push(line(if is_mark { "major" } else { "minor" }, foot, @at_halves(halves, @top_km)))
     if is_mark {
       parts.push(line("axis", foot, foot.moved(0.0, 6.0)))
-      parts.push(label("minute bold", foot.moved(0.0, 20.0), "{minute_of(halves / 2)}"))
+      parts.push(label("minute bold", foot.moved(0.0, 20.0), "{timing.minute_of(halves / 2)}"))
     }
   }
 
@@ -105,7 +106,7 @@ pub fn Grid.draw(self) -> Html {
 }
 
 // Draws the slope of each speed beside the grid, at the grid's scale.
-pub fn Grid.draw_fan(self) -> Html {
+pub fn Grid.draw_fan(self, timing: Timing) -> Html {
   shift = @right() - left + fan_gap
   origin = @at(0, 0).moved(shift, 0.0)
   var parts = List<Html>()
@@ -117,6 +118,8 @@ pub fn Grid.draw_fan(self) -> Html {
 
   fastest = @course.speeds.max() else panic("a course has speeds")
   parts.push(label("bold", @at(0, fastest).moved(shift, -20.0), "Slopes to use"))
-  parts.push(label("minute small", @at_halves(1, 0).moved(shift, 20.0), "{leg_minutes} minutes"))
+  parts.push(
+    label("minute small", @at_halves(1, 0).moved(shift, 20.0), "{timing.leg_minutes} minutes")
+  )
   Html.join(parts)
 }

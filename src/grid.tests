@@ -13,7 +13,9 @@ test "time runs to the right, and distance runs up" {
 }
 
 test "each slope in the fan is one leg wide, and as high as its speed" {
-  fan = Grid { course, top_km: 10 }.draw_fan().into_text()
+  (timing, minutes) = each((Timing.every_10, 10), (Timing.every_15, 15), (Timing.every_20, 20))
+  fan = Grid { course, top_km: 10 }.draw_fan(timing).into_text()
+  expect fan.contains(">{minutes} minutes<")
   expect fan.count("<line") == 3
   for tip_y in [720, 626, 485] {
     expect fan.contains("x1='596' y1='720' x2='714' y2='{tip_y}'")

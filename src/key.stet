@@ -4,7 +4,7 @@ import ./commentary { Commentary }
 import ./grid { Grid, Spot, label, line, polyline }
 import ./maker { Made }
 import ./pins { draw_pins }
-import ./race { Ride, distance, minute_of, winner }
+import ./race { Ride, distance, winner }
 import ./sheet { margin, page, top_panel }
 
 const name_height = 16.0
@@ -12,10 +12,18 @@ const name_height = 16.0
 pub fn draw_key(grid: Grid, made: Made, told: Commentary, name: Str) -> Text {
   rides = made.puzzle.answer
   first = winner(rides) else panic("an invented race has a winner")
-  result = "{told.names[first]} won, covering {distance(rides[first])} km in {minute_of(grid.course.legs)} minutes."
-  var parts: List<Html> = [top_panel(), label("", Spot { x: margin, y: 94.0 }, result), grid.draw()]
+  result = "{told.names[first]} won, covering {distance(rides[first])} km in {told.timing.minute_of(grid.course.legs)} minutes."
+  var parts: List<Html> = [
+    top_panel(),
+    label("", Spot { x: margin, y: 94.0 }, result),
+    grid.draw(told.timing),
+  ]
   parts.push(
-    table_row(0, "Minute", List.filled_by(grid.course.legs + 1, mark => "{minute_of(mark)}"))
+    table_row(
+      0,
+      "Minute",
+      List.filled_by(grid.course.legs + 1, mark => "{told.timing.minute_of(mark)}"),
+    )
   )
 
   layers = draw_pins(grid, rides, made.facts)

@@ -14,7 +14,7 @@ test "the key's lines read back as the answer" {
   var rng = random.new(each(0..3))
   made = maker.make(edit rng, each(Level.all))
   grid = Grid.for_race(made.puzzle.course, made.puzzle.answer)
-  svg = draw_key(grid, made, commentate(edit rng, made.puzzle), "Puzzle")
+  svg = draw_key(grid, made, commentate(edit rng, made.puzzle, :every_10), "Puzzle")
   lines = numbers_after(svg, "<polyline class='ride' points='")
   expect lines.size == made.puzzle.answer.size
   for rider, ride in made.puzzle.answer {
@@ -35,7 +35,7 @@ test "the names of riders who tie don't overlap" {
 test "the key names the winner, and gives each rider's distances under the right name" {
   var rng = random.new(each(0..3))
   made = maker.make(edit rng, :medium)
-  told = commentate(edit rng, made.puzzle)
+  told = commentate(edit rng, made.puzzle, :every_10)
   svg = draw_key(Grid.for_race(made.puzzle.course, made.puzzle.answer), made, told, "Puzzle")
   for rider, ride in made.puzzle.answer {
     group = svg.split_text("<g class='rider").list()[rider + 1].cut_text("</g>").0

@@ -47,7 +47,7 @@ claim never uses files except [io.make_folders, io.save]
 fn puzzle_for(level: Level, seed: u64) -> (Made, Commentary) {
   var rng = random.new(seed)
   made = maker.make(edit rng, level)
-  told = commentate(edit rng, made.puzzle)
+  told = commentate(edit rng, made.puzzle, :every_10)
   (made, told)
 }
 

@@ -62,7 +62,7 @@ test "with a dot on every moment of a race, each pin still leads to its own mark
   }
 
   layers = draw_pins(Grid.for_race(course, rides), rides, facts)
-  told = Commentary { names: [], lines: ["A report."] }
+  told = Commentary { names: [], lines: ["A report."], timing: :every_10 }
   key = svg.open(sheet.page("Key", "Puzzle", Html.join([layers.under, layers.over]), told))
   marks = bands_on(key) + key.all("polyline", "bracket") + key.all("circle", "dot")
   expect marks.size == facts.size
@@ -76,7 +76,7 @@ test "with a band on all that lasted in a race, both ends of each are plain to s
   facts = facts_of(rides).filter(fact => fact.points.size > 1 and fact.report.topic() != :gap)
   grid = Grid.for_race(course, rides)
   layers = draw_pins(grid, rides, facts)
-  told = Commentary { names: [], lines: ["A report."] }
+  told = Commentary { names: [], lines: ["A report."], timing: :every_10 }
   key = svg.open(sheet.page("Key", "Puzzle", Html.join([layers.under, layers.over]), told))
   expect bands_on(key).size == facts.size
   check_band_ends(key)

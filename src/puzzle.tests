@@ -76,7 +76,7 @@ fn has_second_graph(puzzle: Puzzle, page: Str) -> Bool {
 test "no reading that the printed rules allow gives a second graph" (level: Level, seed: u64) {
   var rng = random.new(seed)
   puzzle = maker.make(edit rng, level).puzzle
-  expect not has_second_graph(puzzle, commentate(edit rng, puzzle).page(puzzle.course))
+  expect not has_second_graph(puzzle, commentate(edit rng, puzzle, :every_10).page(puzzle.course))
 }
 
 test "a pupil who isn't told what pedalling and catching up mean finds a second graph" {

@@ -3,8 +3,6 @@
 // The marked times are called marks, and mark 0 is the start. Leg n runs from mark n to mark n + 1.
 import ./meaning { goes_on_at, grows_into }
 
-pub const leg_minutes = 10
-
 // The kilometres that a rider covers in one leg. A rest has speed 0.
 pub type Speed = Int where it >= 0
 
@@ -15,10 +13,8 @@ pub type Ride = List<Int>
 // A ride for each rider.
 pub type Race = List<Ride>
 
-// All that a pupil is told, apart from the reports.
+// All that a pupil is told, apart from the reports and how long a leg lasts.
 pub data Course { riders: Size, legs: Size, speeds: List<Speed> }
-
-pub fn minute_of(mark: Int) -> Int { mark * leg_minutes }
 
 pub fn speed_in(ride: [Int], leg: Int) -> Int { ride[leg + 1] - ride[leg] }
 

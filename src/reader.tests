@@ -98,11 +98,13 @@ pub fn rides_on(key: Picture) -> List<List<Int>> {
   })
 }
 
-fn span_of(from: Int, to: Int) -> Span { Span { from: mark_of(from), to: mark_of(to) } }
+fn span_of(from: Int, to: Int, leg: Int) -> Span {
+  Span { from: mark_of(from, leg), to: mark_of(to, leg) }
+}
 
-fn mark_of(minute: Int) -> Size {
-  expect minute % 10 == 0
-  minute / 10
+fn mark_of(minute: Int, leg: Int) -> Size {
+  expect minute % leg == 0
+  minute / leg
 }
 
 const punctuation = ascii_set(",.!")
@@ -125,7 +127,8 @@ fn wording_of(sentence: Str, names: [Text]) -> Text {
 // Works out what a sentence says from its words alone, as a pupil has to. A pupil takes every word
 // as a clue, so this knows only whole wordings. Add one only if it says no more than its report:
 // nothing about other times, as "still" would, or other riders, as a bare "was ahead" would.
-pub fn read_back(sentence: Str, names: [Text]) -> Report {
+// `leg` is the minutes between marked times.
+pub fn read_back(sentence: Str, names: [Text], leg: Int) -> Report {
   words = sentence.words().map(word => word.trim_chars(punctuation))
   who = words.filter_map(word => names.find_where(name => name == word))
   numbers = words.filter_map(word => word.to_int())
@@ -133,33 +136,38 @@ pub fn read_back(sentence: Str, names: [Text]) -> Report {
   // A fraction would be a word that has a digit and isn't a whole number.
   expect words.count(word => word.bytes.any(byte => byte.is_digit())) == numbers.size
   match (wording_of(sentence, names)[..], who[..], numbers[..]) {
-    ("After # minutes, @ had covered # km.", [a], [t, km]) => :solo(a, :reached(mark_of(t), km))
+    ("After # minutes, @ had covered # km.", [a], [t, km]) =>
+      :solo(a, :reached(mark_of(t, leg), km))
     ("At minute #, @ was spotted at the # km post.", [a], [t, km]) =>
-      :solo(a, :reached(mark_of(t), km))
-    ("@ waited from minute # to minute #.", [a], [t, u]) => :solo(a, :waited(span_of(t, u)))
+      :solo(a, :reached(mark_of(t, leg), km))
+    ("@ waited from minute # to minute #.", [a], [t, u]) => :solo(a, :waited(span_of(t, u, leg)))
     ("@ waited at the # km post for # minutes.", [a], [km, t]) =>
-      :solo(a, :waited_at(km, mark_of(t)))
+      :solo(a, :waited_at(km, mark_of(t, leg)))
     ("From minute # to minute #, @ pedalled along at one steady speed.", [a], [t, u]) =>
-      :solo(a, :kept_pace(span_of(t, u)))
+      :solo(a, :kept_pace(span_of(t, u, leg)))
     ("@ sped up at minute #." | "At minute #, @ found fresh legs and sped up.", [a], [t]) =>
-      :solo(a, :sped_up(mark_of(t)))
+      :solo(a, :sped_up(mark_of(t, leg)))
     ("@ slowed down at minute #." | "At minute #, @ ran out of puff and slowed down.", [a], [t]) =>
-      :solo(a, :slowed(mark_of(t)))
-    ("At minute #, @ was # km ahead of @.", [a, b], [t, km]) => :pair(a, b, :led(mark_of(t), km))
-    ("At minute #, @ was trailing @ by # km.", [a, b], [t, km]) => :pair(b, a, :led(mark_of(t), km))
+      :solo(a, :slowed(mark_of(t, leg)))
+    ("At minute #, @ was # km ahead of @.", [a, b], [t, km]) =>
+      :pair(a, b, :led(mark_of(t, leg), km))
+    ("At minute #, @ was trailing @ by # km.", [a, b], [t, km]) =>
+      :pair(b, a, :led(mark_of(t, leg), km))
     ("@ overtook @ right at the # km post!", [a, b], [km]) => :pair(a, b, :overtook_at(km))
-    ("@ overtook @ at minute #!", [a, b], [t]) if t % 10 == 5 =>
-      :pair(a, b, :overtook_halfway(mark_of(t - 5)))
-    ("@ overtook @ at minute #!", [a, b], [t]) => :pair(a, b, :overtook_on(mark_of(t)))
+    ("@ overtook @ at minute #!", [a, b], [t]) if 2 * (t % leg) == leg =>
+      :pair(a, b, :overtook_halfway(t / leg))
+    ("@ overtook @ exactly halfway between minute # and minute #!", [a, b], [t, u])
+      if u == t + leg and leg % 2 == 1 => :pair(a, b, :overtook_halfway(mark_of(t, leg)))
+    ("@ overtook @ at minute #!", [a, b], [t]) => :pair(a, b, :overtook_on(mark_of(t, leg)))
     ("@ overtook @, going from behind at minute # to ahead at minute #!", [a, b], [t, u])
-      if u == t + 10 => :pair(a, b, :overtook_during(mark_of(t)))
+      if u == t + leg => :pair(a, b, :overtook_during(mark_of(t, leg)))
     ("@ and @ rode side by side from the start until minute #.", [a, b], [t]) =>
-      :pair(a, b, :joined(span_of(0, t)))
+      :pair(a, b, :joined(span_of(0, t, leg)))
     (
       "@ caught up with @ at minute #, and they rode side by side until minute #.",
       [a, b],
       [t, u],
-    ) => :pair(a, b, :joined(span_of(t, u)))
+    ) => :pair(a, b, :joined(span_of(t, u, leg)))
     else => panic("a pupil can't be sure what this means: {sentence}")
   }
 }
@@ -199,8 +207,12 @@ pub fn read_sheet(sheet: Picture) -> Told {
     }
   })
 
-  course = Course { riders: names.size, legs: mark_of(number_in(length)), speeds }
-  Told { names, course, reports: sentences_on(sheet).map(sentence => read_back(sentence, names)) }
+  course = Course { riders: names.size, legs: mark_of(number_in(length), 10), speeds }
+  Told {
+    names,
+    course,
+    reports: sentences_on(sheet).map(sentence => read_back(sentence, names, 10)),
+  }
 }
 
 // Returns the reports' sentences. It fails unless they're numbered 1, 2, 3 and so on down the page.

@@ -1,6 +1,6 @@
 // The pupil's sheet, and the parts of the page that the key and the working share with it.
 import markup
-import ./commentary { Commentary, rules, speeds_rule }
+import ./commentary { Commentary }
 import ./grid { Grid, Spot, label, px }
 
 const style: Html = embed "style.html"
@@ -23,12 +23,12 @@ pub fn draw_sheet(grid: Grid, told: Commentary, name: Str) -> Text {
     top_panel(),
     label("", Spot { x: margin, y: 94.0 }, told.task(grid.course)),
   ]
-  for index, rule in [speeds_rule(grid.course)] + rules {
+  for index, rule in [told.speeds_rule(grid.course)] + told.rules() {
     class = if index == 0 { "rule bold" } else { "rule" }
     parts.push(label(class, Spot { x: margin + 14.0, y: 124.0 + 16.0 * F64(index) }, rule))
   }
 
-  parts.append([grid.draw(), grid.draw_fan()])
+  parts.append([grid.draw(told.timing), grid.draw_fan(told.timing)])
   page("Reconstruct the Bicycle Race", name, Html.join(parts), told)
 }
 

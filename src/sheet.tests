@@ -1,5 +1,10 @@
 fn page_with(reports: Size) -> Text {
-  told = Commentary { names: ["Ana", "Ben"], lines: List.filled(reports, "Ana sped up.") }
+  told = Commentary {
+    names: ["Ana", "Ben"],
+    lines: List.filled(reports, "Ana sped up."),
+    timing: :every_10,
+  }
+
   page("Title", "Puzzle 1", "", told)
 }
 

@@ -1,6 +1,6 @@
 // The page of steps: the speeds, then the working, then the reports that it cites.
 import markup
-import ./commentary { Commentary, speeds_rule }
+import ./commentary { Commentary }
 import ./grid { Spot, label }
 import ./race { Course }
 import ./sheet { body_bottom, body_top, margin, page, panel }
@@ -17,7 +17,7 @@ pub fn draw_steps(course: Course, steps: [ToldStep], told: Commentary, name: Str
   spare = body_bottom - body_top - line_height * F64(line_count)
   padding = (spare / F64(steps.size)).clamp(4.0, 28.0)
 
-  var parts: List<Html> = [label("", Spot { x: margin, y: 94.0 }, speeds_rule(course))]
+  var parts: List<Html> = [label("", Spot { x: margin, y: 94.0 }, told.speeds_rule(course))]
   var top = body_top
   for index, step in steps {
     lines = reason_lines(step)

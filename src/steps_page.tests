@@ -6,7 +6,12 @@ import ./working { Objection, Step }
 // No seed is known to give a reason of more than 3 reports in its working.
 test "however long the reasons are, nothing on the page is cut off or overlaps" {
   course = Course { riders: 1, legs: 6, speeds: [0, 1, 2, 6] }
-  told = Commentary { names: ["Omar"], lines: List.filled(20, "Omar sped up at minute 10.") }
+  told = Commentary {
+    names: ["Omar"],
+    lines: List.filled(20, "Omar sped up at minute 10."),
+    timing: :every_10,
+  }
+
   size = each(1..=20)
   first = each(0, 20 - size)
   reason = List.filled_by(size, index => first + index)

@@ -1,6 +1,5 @@
 // Puts the working, and the verdict on a drawing, into words.
 import ./commentary { Commentary }
-import ./race { minute_of }
 import ./verdict { OddLeg, Verdict }
 import ./working { Objection, Step }
 
@@ -16,7 +15,7 @@ fn tell_step(told: Commentary, number: Int, step: Step) -> ToldStep {
   last = step.objections.size - 1
   ToldStep {
     rider: step.rider,
-    leg: "Step {number}: {told.names[step.rider]} {action} {when(step.leg())}.",
+    leg: "Step {number}: {told.names[step.rider]} {action} {when(told, step.leg())}.",
     clauses: List.filled_by(last + 1, index => {
       opening = if index == 0 { "Not" } else { "nor" }
       "{opening} {tell_objection(step.objections[index])}{if index == last { "." } else { "," }}"
@@ -24,7 +23,9 @@ fn tell_step(told: Commentary, number: Int, step: Step) -> ToldStep {
   }
 }
 
-fn when(leg: Int) -> Text { "from minute {minute_of(leg)} to {minute_of(leg + 1)}" }
+fn when(told: Commentary, leg: Int) -> Text {
+  "from minute {told.timing.minute_of(leg)} to {told.timing.minute_of(leg + 1)}"
+}
 
 fn tell_objection(objection: Objection) -> Text {
   speed = if objection.speed == 0 { "stopped" } else { "{objection.speed} km" }
@@ -46,12 +47,12 @@ pub fn verdict_text(told: Commentary, verdict: Verdict) -> Text {
     :ruled_out_together(cited) =>
       "Together, the reports below rule out this drawing:\n{quote(told, cited)}"
     :finished => "Right! That's the whole race.\n"
-    :right_so_far(hint) => "Right so far. Next, try {told.names[hint.rider]} {when(hint.leg)}, using:\n{quote(told, hint.cited)}"
+    :right_so_far(hint) => "Right so far. Next, try {told.names[hint.rider]} {when(told, hint.leg)}, using:\n{quote(told, hint.cited)}"
   }
 }
 
 fn tell_odd_leg(told: Commentary, odd: OddLeg) -> Text {
-  "{told.names[odd.rider]} can't go from {odd.from_km} km to {odd.to_km} km between minutes {minute_of(odd.leg)} and {minute_of(odd.leg + 1)}.\n"
+  "{told.names[odd.rider]} can't go from {odd.from_km} km to {odd.to_km} km between minutes {told.timing.minute_of(odd.leg)} and {told.timing.minute_of(odd.leg + 1)}.\n"
 }
 
 fn quote(told: Commentary, cited: [Int]) -> Text {
