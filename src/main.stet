@@ -1,5 +1,5 @@
-// bicycle-race [--level LEVEL] [--seed N] [--out FOLDER] [--steps]
-// bicycle-race [--level LEVEL] --seed N --check DRAWING
+// bicycle-race [--level LEVEL] [--seed N] [--every N] [--out FOLDER] [--steps]
+// bicycle-race [--level LEVEL] --seed N [--every N] --check DRAWING
 //
 // Makes a puzzle, saves its sheet and its key as SVG, and prints it as text. With --check, it
 // prints a verdict on a pupil's drawing of that puzzle instead.
@@ -14,16 +14,18 @@ import ./key { draw_key }
 import ./maker { Level, Made }
 import ./sheet { draw_sheet }
 import ./steps_page { draw_steps }
+import ./timing { Timing }
 import ./tutor { tell_steps, verdict_text, working_text }
 import ./verdict { judge }
 import ./working { work_out }
 
 // Makes a puzzle in which a race reporter's words determine each cyclist's graph.
 data Options {
-  level: Level = :medium,  // how hard the puzzle is
-  seed: u64?,              // the puzzle's number, which is random if it's left out
-  out: cli.File?,          // where to save the pictures, if not in this folder
-  steps: Bool,             // also print the working, leg by leg, and save it as a third page
+  level: Level = :medium,      // how hard the puzzle is
+  seed: u64?,                  // the puzzle's number, which is random if it's left out
+  timing: Timing = :every_10,  // the minutes from one marked time to the next
+  out: cli.File?,              // where to save the pictures, if not in this folder
+  steps: Bool,                 // also print the working, leg by leg, and save it as a third page
   // save nothing, but judge each rider's km at the marked times, as in "Lena 0 5 5, Pia 0 3", or
   // give a first hint for "" (needs --seed)
   check: Text?,
@@ -33,7 +35,11 @@ data Options {
     check is none or out is none, "--check saves nothing, so it can't be used with --out"
 
 Options is cli.Cli {
-  level as "-l --level", seed as "-s --seed N", out as "-o --out FOLDER", check as "--check DRAWING"
+  level as "-l --level",
+  seed as "-s --seed N",
+  timing as "--every N",
+  out as "-o --out FOLDER",
+  check as "--check DRAWING"
 }
 
 // A random seed is short enough to copy from a printed sheet.
@@ -44,21 +50,30 @@ claim before io.save(_, _, _) { maker.make returned _ }
 claim before io.write_stdout(_) { maker.make returned _ }
 claim never uses files except [io.make_folders, io.save]
 
-fn puzzle_for(level: Level, seed: u64) -> (Made, Commentary) {
+fn puzzle_for(level: Level, seed: u64, timing: Timing) -> (Made, Commentary) {
   var rng = random.new(seed)
   made = maker.make(edit rng, level)
-  told = commentate(edit rng, made.puzzle, :every_10)
+  told = commentate(edit rng, made.puzzle, timing)
   (made, told)
 }
 
-fn name_of(level: Level, seed: u64) -> Text { "Puzzle {seed} ({level.name})" }
+fn name_of(level: Level, seed: u64, timing: Timing) -> Text {
+  suffix = if timing == :every_10 { "" } else { ", every {timing.leg_minutes} minutes" }
+  "Puzzle {seed} ({level.name}{suffix})"
+}
 
-fn hand_out(level: Level, seed: u64, folder: Path, has_steps: Bool) {
-  (made, told) = puzzle_for(level, seed)
+// Returns how a puzzle's file names begin. One timing's pages don't replace another's.
+fn stem_of(level: Level, seed: u64, timing: Timing) -> Text {
+  suffix = if timing == :every_10 { "" } else { "-every-{timing.leg_minutes}" }
+  "race-{level.name}-{seed}{suffix}"
+}
+
+fn hand_out(level: Level, seed: u64, timing: Timing, folder: Path, has_steps: Bool) {
+  (made, told) = puzzle_for(level, seed, timing)
   grid = Grid.for_race(made.puzzle.course, made.puzzle.answer)
-  name = name_of(level, seed)
+  name = name_of(level, seed, timing)
 
-  stem = "race-{level.name}-{seed}"
+  stem = stem_of(level, seed, timing)
   io.make_folders(folder)
   io.save("{folder}/{stem}-sheet.svg", draw_sheet(grid, told, name))
   io.save("{folder}/{stem}-key.svg", draw_key(grid, made, told, name))
@@ -75,10 +90,10 @@ fn hand_out(level: Level, seed: u64, folder: Path, has_steps: Bool) {
   io.print_error("Saved {saved}")
 }
 
-fn check(level: Level, seed: u64, typed: Str) {
-  (made, told) = puzzle_for(level, seed)
+fn check(level: Level, seed: u64, timing: Timing, typed: Str) {
+  (made, told) = puzzle_for(level, seed, timing)
   verdict = judge(made.puzzle, read_attempt(typed, made.puzzle.course, told))
-  io.write_stdout("{name_of(level, seed)}\n\n{verdict_text(told, verdict)}")
+  io.write_stdout("{name_of(level, seed, timing)}\n\n{verdict_text(told, verdict)}")
 }
 
 fn run(options: Options) {
@@ -86,9 +101,9 @@ fn run(options: Options) {
   claim if options.check is not none { io.save never called and io.make_folders never called }
 
   seed = options.seed else u64(Random.below(random_seeds))
-  if options.check is some(typed) { return check(options.level, seed, typed) }
+  if options.check is some(typed) { return check(options.level, seed, options.timing, typed) }
   folder: Path = if options.out is some(out) { out.path() } else { "." }
-  hand_out(options.level, seed, folder, options.steps)
+  hand_out(options.level, seed, options.timing, folder, options.steps)
 }
 
 fn main() -> u8 {

@@ -668,3 +668,194 @@ test "a pupil who follows the hints takes the printed steps to the key's graph" 
     expect verdict_on(level, seed, typed.join(", ")) == "Right! That's the whole race.\n"
   })
 }
+
+const easy_7_every_15_with_steps = """
+  Puzzle 7 (easy, every 15 minutes)
+
+  Lena and Pia raced to see who could get furthest in 60 minutes. Draw each rider's line.
+
+  Everyone starts together at 0 km, and nobody goes backward.
+  Riders only change speed, stop or set off at the marked times, every 15 minutes.
+  To overtake is to go straight past. Catching up and riding alongside doesn't count.
+  A rider who is pedalling is moving, never stopped. To catch up is to come level from behind.
+  The reporter didn't see everything, but exactly one graph fits.
+  The only speeds are: stopped, 3 km in 15 minutes, 5 km in 15 minutes.
+
+   1. At minute 15, Lena was 2 km ahead of Pia.
+   2. Lena waited at the 5 km post for 30 minutes, letting some ducks cross.
+   3. Pia overtook Lena, going from behind at minute 30 to ahead at minute 45!
+   4. Pia sped up at minute 45.
+   5. At minute 60, Lena was trailing Pia by 3 km.
+
+  Working
+  Step 1: Lena rides 5 km from minute 0 to 15. Not stopped (report 1), nor 3 km (report 1).
+  Step 2: Pia rides 3 km from minute 0 to 15. Not stopped (report 1), nor 5 km (report 1).
+  Step 3: Lena is stopped from minute 15 to 30. Not 3 km (report 2), nor 5 km (report 2).
+  Step 4: Pia is stopped from minute 15 to 30. Not 3 km (report 3), nor 5 km (report 3).
+  Step 5: Lena is stopped from minute 30 to 45. Not 3 km (report 2), nor 5 km (report 2).
+  Step 6: Pia rides 3 km from minute 30 to 45. Not stopped (report 3), nor 5 km (report 4).
+  Step 7: Lena rides 3 km from minute 45 to 60. Not stopped (report 5), nor 5 km (report 5).
+  Step 8: Pia rides 5 km from minute 45 to 60. Not stopped (report 4), nor 3 km (report 4).
+
+  """
+
+const hard_12_every_20 = """
+  Puzzle 12 (hard, every 20 minutes)
+
+  Finn, Lena and Rosa raced to see who could get furthest in 120 minutes. Draw each rider's line.
+
+  Everyone starts together at 0 km, and nobody goes backward.
+  Riders only change speed, stop or set off at the marked times, every 20 minutes.
+  To overtake is to go straight past. Catching up and riding alongside doesn't count.
+  A rider who is pedalling is moving, never stopped. To catch up is to come level from behind.
+  The reporter didn't see everything, but exactly one graph fits.
+  The only speeds are: stopped, 1 km in 20 minutes, 2 km in 20 minutes, 6 km in 20 minutes.
+
+   1. Lena and Rosa rode side by side from the start until minute 20.
+   2. At minute 20, Rosa was 1 km ahead of Finn.
+   3. Rosa waited at the 2 km post for 40 minutes, looking for a lost shoe.
+   4. From minute 20 to minute 60, Finn pedalled along at one steady speed.
+   5. Lena sped up at minute 40.
+   6. At minute 40, Lena was spotted at the 4 km post.
+   7. After 80 minutes, Finn had covered 14 km.
+   8. Rosa overtook Lena right at the 10 km post!
+   9. Rosa sped up at minute 100.
+  10. At minute 100, Lena was trailing Finn by 10 km.
+  11. At minute 120, Rosa was trailing Finn by 6 km.
+  12. At minute 120, Lena was spotted at the 12 km post.
+
+  """
+
+const medium_3_every_15 = """
+  Puzzle 3 (medium, every 15 minutes)
+
+  Jun, Mo and Nia raced to see who could get furthest in 75 minutes. Draw each rider's line.
+
+  Everyone starts together at 0 km, and nobody goes backward.
+  Riders only change speed, stop or set off at the marked times, every 15 minutes.
+  To overtake is to go straight past. Catching up and riding alongside doesn't count.
+  A rider who is pedalling is moving, never stopped. To catch up is to come level from behind.
+  The reporter didn't see everything, but exactly one graph fits.
+  The only speeds are: stopped, 1 km in 15 minutes, 5 km in 15 minutes.
+
+   1. Jun and Nia rode side by side from the start until minute 30.
+   2. From minute 0 to minute 30, Jun pedalled along at one steady speed.
+   3. Mo slowed down at minute 15.
+   4. At minute 30, Nia found fresh legs and sped up.
+   5. Jun waited at the 2 km post for 15 minutes, queueing for an ice cream.
+   6. From minute 30 to minute 60, Nia pedalled along at one steady speed.
+   7. With a ring of the bell, Nia overtook Mo at minute 45!
+   8. Jun caught up with Mo at minute 60, and they rode side by side until minute 75.
+   9. At minute 75, Jun was trailing Nia by 5 km.
+  10. At minute 75, Nia was spotted at the 13 km post.
+
+  """
+
+test "--every tells the same race on a slower clock" with scenarios {
+  (arguments, printed, file) = each(
+    (
+      "--level easy --seed 7 --every 15 --steps",
+      easy_7_every_15_with_steps,
+      "race-easy-7-every-15-steps.svg",
+    ),
+    ("--level hard --seed 12 --every 20", hard_12_every_20, "race-hard-12-every-20-key.svg"),
+    ("--level medium --seed 3 --every 15", medium_3_every_15, "race-medium-3-every-15-sheet.svg"),
+  )
+  with_tool(() => {
+    result = run_command(arguments)
+    expect result.exit_code == 0 and result.stdout == printed and result.stderr.contains(file)
+  })
+}
+
+test "--every 10 is the same as leaving it out" with scenarios {
+  with_tool(() => {
+    result = run_command("--level easy --seed 7 --every 10")
+    expect result.exit_code == 0 and result.stdout == easy_7_with_steps.cut_text("\nWorking").0
+    expect result.stderr == "Saved race-easy-7-sheet.svg and race-easy-7-key.svg\n"
+
+    expect run_command("--level easy --seed 7 --steps --every 10 --out ten")
+      == run_command("--level easy --seed 7 --steps --out plain")
+    for page in ["sheet", "key", "steps"] {
+      expect saved("ten/race-easy-7-{page}.svg") == saved("plain/race-easy-7-{page}.svg")
+    }
+  })
+}
+
+test "the pages for 15 and 20 minutes have names of their own, and replace no others"
+    with scenarios {
+  with_tool(() => {
+    pages = ["sheet", "key", "steps"]
+    for page in pages { write_file("race-easy-7-{page}.svg", "kept") }
+    for minutes in [15, 20] {
+      stem = "race-easy-7-every-{minutes}"
+      expect run_command("--level easy --seed 7 --every {minutes} --steps").stderr
+        == "Saved {stem}-sheet.svg, {stem}-key.svg and {stem}-steps.svg\n"
+    }
+
+    for page in pages {
+      expect saved("race-easy-7-{page}.svg") == "kept"
+      for minutes in [15, 20] {
+        name = "Puzzle 7 (easy, every {minutes} minutes)"
+        expect saved("race-easy-7-every-{minutes}-{page}.svg").count(name) == 2  // title and label
+      }
+    }
+  })
+}
+
+test "--check goes by the marked times that --every gives" with scenarios {
+  with_tool(() => {
+    odd = run_command("--level easy --seed 7 --every 20 --check 'Pia 0 3 2 5, Lena 0 5 9 9 20'")
+    expect odd.exit_code == 0 and odd.stdout == """
+      Puzzle 7 (easy, every 20 minutes)
+
+      Lena can't go from 5 km to 9 km between minutes 20 and 40.
+      Lena can't go from 9 km to 20 km between minutes 60 and 80.
+      Pia can't go from 3 km to 2 km between minutes 20 and 40.
+
+      """
+
+    right = run_command("--level easy --seed 7 --every 15 --check 'Lena 0 5 5, Pia 0 3'")
+    expect right.exit_code == 0 and right.stdout == """
+      Puzzle 7 (easy, every 15 minutes)
+
+      Right so far. Next, try Pia from minute 15 to 30, using:
+       3. Pia overtook Lena, going from behind at minute 30 to ahead at minute 45!
+
+      """
+
+    long = run_command("--level easy --seed 7 --every 20 --check 'Lena 0 5 5 5 8 8'")
+    expect long.exit_code == 2 and long.stdout == ""
+    expect long.stderr.contains("5 marked times, from minute 0 to 80.")
+  })
+}
+
+test "any other --every exits with 2, names the choices and saves nothing" with scenarios {
+  value = each(
+    "12",
+    "0",
+    "5",
+    "30",
+    "-15",
+    "015",
+    "15.0",
+    "15m",
+    "ten",
+    "every_15",
+    "every-15",
+    "''",
+    "18446744073709551631",
+  )
+  with_tool(() => {
+    result = run_command("--level easy --seed 7 --every {value} --out class")
+    expect result.exit_code == 2 and result.stdout == "" and result.stderr.contains("10, 15, 20")
+    expect read_file("class/race-easy-7-sheet.svg") is none
+  })
+}
+
+test "--help describes --every" with scenarios {
+  with_tool(() => {
+    help = run_command("--help").stdout
+    expect help.contains("--every N") and help.contains("from one marked time to the next")
+    expect help.contains("10, 15, 20") and help.contains("10 by default")
+  })
+}

@@ -1,11 +1,14 @@
 // How long a leg lasts. A puzzle is made and judged in marks and legs, without knowing this, and
 // they only become minutes as it's put into words.
+import cli
 
 pub table Timing | leg_minutes: Int {
   every_10       | 10
   every_15       | 15
   every_20       | 20
 }
+
+pub Timing is cli.Cli { every_10 as "10", every_15 as "15", every_20 as "20" }
 
 // Returns the minute of a mark, which is also the length of that many legs.
 pub fn Timing.minute_of(self, mark: Int) -> Int { mark * @leg_minutes }

@@ -29,6 +29,12 @@ END
 cmp race-medium-7-sheet.svg pack/race-medium-7-sheet.svg
 cmp race-medium-7-key.svg pack/race-medium-7-key.svg
 
+# A wrong --every saves nothing, not even the folder.
+status=0
+"$PROGRAM" --seed 7 --every 12 --out refused > text 2> log || status=$?
+test $status = 2
+test ! -e refused
+
 # It exits with 1 if it can't print.
 status=0
 "$PROGRAM" --seed 7 > /dev/full 2> log || status=$?
