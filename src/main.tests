@@ -114,13 +114,31 @@ test "README.md's command prints README.md's puzzle" with scenarios {
 // All that a teacher gets from one run.
 data Handout { printed: Text, sheet: Picture, key: Picture }
 
-fn make_handout(level: Level, seed: u64) -> Handout {
-  result = run_command("--level {level.name} --seed {seed}")
+// How a puzzle is asked for, what it's called, and how its file names begin.
+data Naming { options: Text, name: Text, stem: Text }
+
+fn naming(level: Level, seed: u64, minutes: Int) -> Naming {
+  options = "--level {level.name} --seed {seed}"
+  stem = "race-{level.name}-{seed}"
+  if minutes == 10 {
+    return Naming { options, name: "Puzzle {seed} ({level.name})", stem }
+  }
+
+  Naming {
+    options: "{options} --every {minutes}",
+    name: "Puzzle {seed} ({level.name}, every {minutes} minutes)",
+    stem: "{stem}-every-{minutes}",
+  }
+}
+
+fn make_handout(level: Level, seed: u64, minutes: Int = 10) -> Handout {
+  asked = naming(level, seed, minutes)
+  result = run_command(asked.options)
   expect result.exit_code == 0
   Handout {
     printed: result.stdout,
-    sheet: svg.open(saved("race-{level.name}-{seed}-sheet.svg")),
-    key: svg.open(saved("race-{level.name}-{seed}-key.svg")),
+    sheet: svg.open(saved("{asked.stem}-sheet.svg")),
+    key: svg.open(saved("{asked.stem}-key.svg")),
   }
 }
 
@@ -155,10 +173,10 @@ fn check_agreement(handout: Handout, name: Str) {
   for page in [handout.sheet, handout.key] { _ = page.saying(name) }
 }
 
-fn check_sheet(sheet: Picture) {
+fn check_sheet(sheet: Picture, minutes: Int) {
   course = read_sheet(sheet).course
   axes = axes_of(sheet)
-  expect axes.minutes == 10 * course.legs
+  expect axes.leg == minutes and axes.minutes == minutes * course.legs
   expect slopes_on(sheet) == course.speeds.map(speed => Int(speed))
 
   // Nothing but its own lines is on the grid, or reaches across it.
@@ -172,11 +190,11 @@ fn check_sheet(sheet: Picture) {
 }
 
 // Each line is named at its end and in the table, and the table and the result agree with it.
-fn check_names(key: Picture, names: [Text]) {
+fn check_names(key: Picture, names: [Text], minutes: Int) {
   rides = rides_on(key)
   end = rides[0].size - 1
   header = row_of(key, "Minute")
-  expect header.map(cell => cell.1) == List.filled_by(end + 1, mark => "{10 * mark}")
+  expect header.map(cell => cell.1) == List.filled_by(end + 1, mark => "{minutes * mark}")
   lines = key.all("polyline", "ride")
   for rider, ride in rides {
     name = names[rider]
@@ -190,7 +208,7 @@ fn check_names(key: Picture, names: [Text]) {
     expect label.group == lines[rider].group
     expect label.middle().apart(lines[rider].points[end]) < 25.0
     if rides.count(other => other[end] >= ride[end]) == 1 {
-      _ = key.saying("{name} won, covering {ride[end]} km in {10 * end} minutes.")
+      _ = key.saying("{name} won, covering {ride[end]} km in {minutes * end} minutes.")
     }
   }
 }
@@ -304,21 +322,25 @@ fn check_panels(handout: Handout, names: [Text]) {
   check_panel(handout.key, text => rows.has(text.at().y))
 }
 
-fn check_handout(handout: Handout, level: Level, seed: u64) {
+fn check_handout(handout: Handout, level: Level, seed: u64, minutes: Int = 10) {
   check_solution(handout, level)
-  check_agreement(handout, "Puzzle {seed} ({level.name})")
-  check_sheet(handout.sheet)
+  check_agreement(handout, naming(level, seed, minutes).name)
+  check_sheet(handout.sheet, minutes)
   told = read_sheet(handout.sheet)
-  check_names(handout.key, told.names)
+  check_names(handout.key, told.names, minutes)
   check_pins(handout.key, told.reports)
   check_band_ends(handout.key)
   check_panels(handout, told.names)
   for page in [handout.sheet, handout.key] { check_ink(page) }
 }
 
-test "any puzzle's pages are right, as a person reads them" (level: Level, seed: u64)
-    with scenarios {
-  with_tool(() => check_handout(make_handout(level, seed), level, seed))
+test "any puzzle's pages are right, as a person reads them" (
+  level: Level,
+  seed: u64,
+  timing: Timing,
+) with scenarios {
+  minutes = timing.leg_minutes
+  with_tool(() => check_handout(make_handout(level, seed, minutes), level, seed, minutes))
 }
 
 // This has no `else`, so a new kind of report can't be added without a thought for the test below.
@@ -341,10 +363,11 @@ test "the pages are right for every kind of report, a tie for second place and a
     with scenarios {
   var kinds = Set<Text>(), has_tie = false, most_reports = 0
   chosen: List<(Level, u64)> = [(:medium, 27), (:medium, 553), (:hard, 583)]
+  minutes = each(10, 15, 20)
   with_tool(
     () => for (level, seed) in chosen {
-      handout = make_handout(level, seed)
-      check_handout(handout, level, seed)
+      handout = make_handout(level, seed, minutes)
+      check_handout(handout, level, seed, minutes)
       reports = read_sheet(handout.sheet).reports
       for said in reports { kinds.add(kind_of(said)) }
       most_reports = max(most_reports, reports.size)
@@ -381,7 +404,8 @@ test "the pages are right where one report's mark is close to another's" with sc
 
 test "the pages are right with four speeds, or a seed of 20 digits" with scenarios {
   seed: u64 = each(12, 18446744073709551615)
-  with_tool(() => check_handout(make_handout(:hard, seed), :hard, seed))
+  minutes = each(10, 15, 20)
+  with_tool(() => check_handout(make_handout(:hard, seed, minutes), :hard, seed, minutes))
 }
 
 const easy_7_with_steps = """
@@ -507,15 +531,16 @@ test "if the page of steps can't be saved, it says so and prints no puzzle" with
   })
 }
 
-fn check_steps_page(level: Level, seed: u64) {
-  printed = run_command("--level {level.name} --seed {seed} --steps").stdout
-  page = svg.open(saved("race-{level.name}-{seed}-steps.svg"))
-  _ = page.saying("Puzzle {seed} ({level.name})")
+fn check_steps_page(level: Level, seed: u64, minutes: Int) {
+  asked = naming(level, seed, minutes)
+  printed = run_command("{asked.options} --steps").stdout
+  page = svg.open(saved("{asked.stem}-steps.svg"))
+  _ = page.saying(asked.name)
   _ = page.saying(
     printed.lines().first_where(line => line.starts_with("The only speeds"))
       else panic("it has speeds")
   )
-  expect sentences_on(page) == sentences_on(svg.open(saved("race-{level.name}-{seed}-sheet.svg")))
+  expect sentences_on(page) == sentences_on(svg.open(saved("{asked.stem}-sheet.svg")))
   expect steps_on(page).join("\n")
     == printed.lines().filter(line => line.starts_with("Step ")).join("\n")
   expect page.corner == Xy { x: 794.0, y: 1123.0 } or sentences_on(page).size > 14
@@ -524,14 +549,16 @@ fn check_steps_page(level: Level, seed: u64) {
 test "any page of steps has the name, the speeds, the reports and the printed steps" (
   level: Level,
   seed: u64,
+  timing: Timing,
 ) with scenarios {
-  with_tool(() => check_steps_page(level, seed))
+  with_tool(() => check_steps_page(level, seed, timing.leg_minutes))
 }
 
 test "the page of steps is right with long reasons, a long commentary or a seed of 20 digits"
     with scenarios {
   seed: u64 = each(2138, 7275, 583, 18446744073709551615)
-  with_tool(() => check_steps_page(:hard, seed))
+  minutes = each(10, 15, 20)
+  with_tool(() => check_steps_page(:hard, seed, minutes))
 }
 
 // Returns what's printed after the title.

@@ -4,8 +4,9 @@ import ./race { Course, Speed }
 import ./report { Report, Span }
 import ./svg { Area, Picture, Shape, Xy }
 
-// Where the lines that are numbered 0 and `minutes`, and 0 and `km`, cross on the page.
-pub data Axes { origin: Xy, corner: Xy, minutes: Int, km: Int }
+// Where the lines that are numbered 0 and `minutes`, and 0 and `km`, cross on the page. `leg` is
+// the minutes from one numbered time to the next.
+pub data Axes { origin: Xy, corner: Xy, minutes: Int, leg: Int, km: Int }
 
 // A place on the graph, in the model's ticks and sixtieths of a kilometre.
 pub data Place { tick: Int, position: Int }
@@ -44,6 +45,7 @@ pub fn axes_of(page: Picture) -> Axes {
     origin: Xy { x: marks[0].1, y: posts[0].1 },
     corner: Xy { x: right, y: top },
     minutes,
+    leg: marks[1].0,
     km,
   }
 
@@ -53,13 +55,14 @@ pub fn axes_of(page: Picture) -> Axes {
   }
 
   for index, (minute, x) in marks {
-    expect minute == 10 * index and axes.place(Xy { x, y: top }).tick == 6 * minute
+    expect minute == axes.leg * index and axes.place(Xy { x, y: top }).tick == 60 * index
   }
 
-  // An overtaking may be reported halfway between marks, so there's a line every 5 minutes.
-  expect rows.size == km + 1 and columns.size == minutes / 5 + 1
+  // An overtaking may be reported halfway between marks, so there's a line there too.
+  expect rows.size == km + 1 and columns.size == 2 * axes.legs() + 1
   for post, row in rows {
-    expect axes.places(row) == [0, 6 * minutes].map(tick => Place { tick, position: 60 * post })
+    expect axes.places(row)
+      == [0, 60 * axes.legs()].map(tick => Place { tick, position: 60 * post })
   }
 
   for step, column in columns {
@@ -71,10 +74,12 @@ pub fn axes_of(page: Picture) -> Axes {
   axes
 }
 
+pub fn Axes.legs(self) -> Int { @minutes / @leg }
+
 // Fails unless the point is on a whole tick and a whole sixtieth, but for the file's rounding.
 pub fn Axes.place(self, point: Xy) -> Place {
   Place {
-    tick: whole(F64(6 * @minutes) * (point.x - @origin.x) / (@corner.x - @origin.x)),
+    tick: whole(F64(60 * @legs()) * (point.x - @origin.x) / (@corner.x - @origin.x)),
     position: whole(F64(60 * @km) * (point.y - @origin.y) / (@corner.y - @origin.y)),
   }
 }
@@ -92,7 +97,7 @@ pub fn rides_on(key: Picture) -> List<List<Int>> {
   axes = axes_of(key)
   key.all("polyline", "ride").map(line => {
     places = axes.places(line)
-    expect places.map(place => place.tick) == List.filled_by(axes.minutes / 10 + 1, n => 60 * n)
+    expect places.map(place => place.tick) == List.filled_by(axes.legs() + 1, n => 60 * n)
     expect places.all(place => place.position % 60 == 0 and 0 <= place.position <= 60 * axes.km)
     places.map(place => place.position / 60)
   })
@@ -177,18 +182,21 @@ pub data Told { names: List<Text>, course: Course, reports: List<Report> }
 
 // The search takes the first four for granted, so a pupil who isn't told one can draw another
 // graph.
-const rules: List<Text> = [
-  "Everyone starts together at 0 km, and nobody goes backward.",
-  "Riders only change speed, stop or set off at the marked times, every 10 minutes.",
-  "To overtake is to go straight past. Catching up and riding alongside doesn't count.",
-  "A rider who is pedalling is moving, never stopped. To catch up is to come level from behind.",
-  "The reporter didn't see everything, but exactly one graph fits.",
-]
+fn rules(leg: Int) -> List<Text> {
+  [
+    "Everyone starts together at 0 km, and nobody goes backward.",
+    "Riders only change speed, stop or set off at the marked times, every {leg} minutes.",
+    "To overtake is to go straight past. Catching up and riding alongside doesn't count.",
+    "A rider who is pedalling is moving, never stopped. To catch up is to come level from behind.",
+    "The reporter didn't see everything, but exactly one graph fits.",
+  ]
+}
 
-// Fails unless the sheet has every rule.
+// Fails unless the sheet has every rule, and its words go by the times on its axis.
 pub fn read_sheet(sheet: Picture) -> Told {
   lines = sheet.texts().map(text => text.words)
-  for rule in rules { expect lines.has(rule) }
+  leg = axes_of(sheet).leg
+  for rule in rules(leg) { expect lines.has(rule) }
 
   [task] = lines.filter_map(line => line.strip_suffix(" minutes. Draw each rider's line."))
     else panic("the sheet sets one task")
@@ -203,15 +211,15 @@ pub fn read_sheet(sheet: Picture) -> Told {
     if speed == "stopped" {
       Speed(0)
     } else {
-      Speed(number_in(speed.trim_suffix(" km in 10 minutes")))
+      Speed(number_in(speed.trim_suffix(" km in {leg} minutes")))
     }
   })
 
-  course = Course { riders: names.size, legs: mark_of(number_in(length), 10), speeds }
+  course = Course { riders: names.size, legs: mark_of(number_in(length), leg), speeds }
   Told {
     names,
     course,
-    reports: sentences_on(sheet).map(sentence => read_back(sentence, names, 10)),
+    reports: sentences_on(sheet).map(sentence => read_back(sentence, names, leg)),
   }
 }
 
@@ -246,7 +254,7 @@ pub fn slopes_on(sheet: Picture) -> List<Int> {
     laid = Xy { x: axes.origin.x + to.x - from.x, y: axes.origin.y + to.y - from.y }
     expect axes.place(laid) == Place { tick: 60, position: 60 * speed }
     expect label.middle().apart(to) < 10.0 and from.x > axes.corner.x
-    expect from.x < sheet.saying("10 minutes").at().x < to.x
+    expect from.x < sheet.saying("{axes.leg} minutes").at().x < to.x
     speed
   })
 }
