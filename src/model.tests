@@ -178,3 +178,43 @@ pub fn next_move(
     move => (move.wrong.map(((_, why)) => why.size).max() else 0, move.leg, move.rider)
   )
 }
+
+// Returns what words about a race with 10-minute legs become when a leg lasts `minutes`.
+pub fn stretched(text: Str, minutes: Int) -> Text {
+  text.split('\n').map(line => stretched_line(line, minutes)).join("\n")
+}
+
+fn stretched_line(line: Str, minutes: Int) -> Text {
+  var told = List<Text>()
+  words = line.split(' ').list()
+  for at, word in words {
+    digits = word.trim_chars(ascii_set(",.!"))
+    if digits.to_int() is some(time) and is_time(words, at) {
+      if time * minutes % 10 == 0 {
+        told.push(word.replace(digits, "{time * minutes / 10}"))
+      } else {
+        // "At minute 15" would be a fraction.
+        told.truncate(told.size - 2)
+        span = "minute {(time - 5) * minutes / 10} and minute {(time + 5) * minutes / 10}"
+        told.push(word.replace(digits, "exactly halfway between {span}"))
+      }
+    } else {
+      told.push(word)
+    }
+  }
+
+  told.join(" ")
+}
+
+// Times are in "20 minutes", "minute 20", "minute 20 to 30" and "minutes 20 and 30".
+fn is_time(words: [Str], at: Int) -> Bool {
+  words.get(at + 1)?.starts_with("minutes") == true
+    or words[..at] is [.., "minute" | "minutes"]
+      | [.., "minute", _, "to"]
+      | [.., "minutes", _, "and"]
+}
+
+expect stretched("After 20 minutes, Mo had covered 10 km.", 15)
+  == "After 30 minutes, Mo had covered 10 km."
+
+expect stretched("10. Mo overtook Jun at minute 15!", 20) == "10. Mo overtook Jun at minute 30!"
