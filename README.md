@@ -18,15 +18,27 @@ That prints the puzzle above, and saves two A4 pages in tmp/monday. On US Letter
 - **race-easy-7-sheet.svg** is for the pupil. It has the rules, the reports, the blank grid and the slope of each speed.
 - **race-easy-7-key.svg** has every rider's line and a table of distances. Each report's number is pinned to a dot for a moment, a band for something that lasted, or a bracket for a gap. A band has an outline, with a bold round cap where it begins and where it ends.
 
-Every option can be left out. The level is then medium, the seed is random, and the pages go in the current folder. The seed is printed on both pages, and the same seed and level make the same puzzle again.
+Every option can be left out. The level is then medium, the seed is random, the marked times are 10 minutes apart, and the pages go in the current folder. The seed is printed on both pages, and the same seed and level make the same puzzle again. A *leg* runs from one marked time to the next.
 
-| Level | Riders | Minutes | Speeds, besides stopped | Reports, usually | Thinking ahead |
+| Level | Riders | Legs | Speeds, besides stopped | Reports, usually | Thinking ahead |
 |-|-|-|-|-|-|
-| easy | 2 | 40 | 2 | 4 to 6 | two 10-minute legs at a time |
-| medium | 3 | 50 | 2 | 8 to 11 | two legs at a time |
-| hard | 3 | 60 | 3 | 10 to 14 | three legs at a time |
+| easy | 2 | 4 | 2 | 4 to 6 | two legs at a time |
+| medium | 3 | 5 | 2 | 8 to 11 | two legs at a time |
+| hard | 3 | 6 | 3 | 10 to 14 | three legs at a time |
 
 It exits with 2 for a wrong option, and with 1 if it can't save or print.
+
+## Choosing the minutes between marked times
+
+`--every N` puts the marked times 10, 15 or 20 minutes apart, so that pupils have to read the time axis. Any other N exits with 2, and saves nothing.
+
+    --level easy --seed 7 --every 15
+
+That's the race above on a slower clock, with the same riders, kilometres and numbered reports. It lasts 60 minutes, its speeds are 0, 3 and 5 km in 15 minutes, and Lena waits for 30. The grid keeps its size and place. It works with `--steps`, and with `--check`, which still takes one distance for each marked time and gives the same verdict.
+
+With 15 or 20, the name says so, as in `Puzzle 7 (easy, every 15 minutes)`. So do the files, such as **race-easy-7-every-15-sheet.svg**, which don't replace the 10-minute pages.
+
+No report mentions a fraction of a minute. So with 15, an overtaking that would be at minute 22.5 is "exactly halfway between minute 15 and minute 30".
 
 ## Showing the working
 
@@ -40,7 +52,7 @@ It also saves a third A4 page, **race-easy-7-steps.svg**, with the speeds, the s
 
 ## Helping a pupil who is stuck or wrong
 
-Give the level and the seed from the pupil's sheet, and each rider's kilometres at the marked times, as far as they're drawn:
+Give the level, the seed and any `--every` from the pupil's sheet, and each rider's kilometres at the marked times, as far as they're drawn:
 
     --level easy --seed 7 --check "Lena 0 5 5, Pia 0 3"
 
@@ -69,6 +81,7 @@ It exits with 2, and says why, if there's no `--seed`, if there's `--steps` or `
 
 - A wait, a steady stretch or a spell side by side is reported whole. Setting off and stopping aren't called speeding up and slowing down, and riders who stop together aren't said to ride side by side.
 - No report of overtaking is true of a rider who never gets ahead, or at any time or post where the two ride alongside each other, or of a rider whose only lead comes from riding alongside and then pulling ahead for good.
+- The minute that's worked out for an overtaking halfway between marks is exactly halfway, and there's none if that would be a fraction. Putting it into words is only tested.
 - The model of a pupil never guesses: each leg that it draws is part of every race that fits.
 - Each step of the working draws a leg of the answer, and has a reason against every other speed. The steps begin at the blank grid and end at the answer.
 - Every reason is true, and no fewer reports would do. The reports named rule out that drawing, or that speed given only the steps before. They're read as loosely as above.
@@ -76,7 +89,7 @@ It exits with 2, and says why, if there's no `--seed`, if there's `--steps` or `
 
 **Where the proofs stop.** They're about the race and the reports as data, with the meanings in src/meaning.stet. They say nothing of the words or the pictures that are made from that data, of how a typed drawing is matched to the riders, or of whether the maker and the searches finish. A pupil who gives the words other meanings may find a second graph, or none. So the printed rules say what overtaking, pedalling and catching up mean.
 
-**Only tested.** For a few hundred seeds, `stet test --thorough` reads the saved pages as a person would, by the words and the axes' numbers that are printed on them:
+**Only tested.** For a few hundred seeds, shared among the three choices of `--every`, `stet test --thorough` reads the saved pages as a person would, by the words and the axes' numbers that are printed on them:
 
 - The sheet has all the rules, a blank numbered grid, and slopes that match their labels. Solving it from its words gives the lines on the key.
 - The key's names, table and winner agree with its lines, and the pin with each report's number is on the moment that the report describes, clear of other moments' dots.
@@ -92,6 +105,7 @@ These are only tested too:
 - The model of a pupil thinks only as far ahead as the level allows.
 - Which of two equal reasons is given, which rider's step comes next, and which reports a hint quotes. A slow model that tries every race checks these when 8 legs or fewer are left to draw, which covers all of an easy puzzle. Earlier in a race, they're only compared with a few worked examples.
 - A hint's words don't give the speed, and following the hints takes a pupil through the printed steps to the key's graph.
+- `--every` changes only the times and the name, in print, on each page and in a verdict. The code that makes a puzzle and judges a drawing is never given it.
 - `--steps` leaves the puzzle, the sheet and the key as they are.
 - `--steps` and `--check` answer within two seconds. The slowest found in about 20,000 hard puzzles took about a quarter of a second, and test/slowest.sh runs some of those.
 - The exit codes, and the rest of the rules in NOTES.md.
