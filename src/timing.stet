@@ -17,7 +17,7 @@ pub fn Timing.minute_of(self, mark: Int) -> Int { mark * @leg_minutes }
 pub fn Timing.halfway_minute(self, leg: Int) -> Int? {
   // Nothing is rounded, and no whole minute is missed.
   claim every minute: Int {
-    (result == minute) == (minute - @minute_of(leg) == @minute_of(leg + 1) - minute)
+    (result == minute) == (2 * minute == leg * @leg_minutes + (leg + 1) * @leg_minutes)
   }
 
   if @leg_minutes % 2 != 0 { return none }
