@@ -105,7 +105,7 @@ These are only tested too:
 - The model of a pupil thinks only as far ahead as the level allows.
 - Which of two equal reasons is given, which rider's step comes next, and which reports a hint quotes. A slow model that tries every race checks these when 8 legs or fewer are left to draw, which covers all of an easy puzzle. Earlier in a race, they're only compared with a few worked examples.
 - A hint's words don't give the speed, and following the hints takes a pupil through the printed steps to the key's graph.
-- `--every` changes only the times and the name, in print, on each page and in a verdict. The code that makes a puzzle and judges a drawing is never given it.
+- `--every` changes only the times and the name, in print, on each page and in a verdict. src/maker.stet and src/verdict.stet are never given it.
 - `--steps` leaves the puzzle, the sheet and the key as they are.
 - `--steps` and `--check` answer within two seconds. The slowest found in about 20,000 hard puzzles took about a quarter of a second, and test/slowest.sh runs some of those.
 - The exit codes, and the rest of the rules in NOTES.md.
