@@ -74,20 +74,23 @@ It exits with 2, and says why, if there's no `--seed`, if there's `--steps` or `
 
 - The answer keeps the rules: riders start at 0 km, use only the puzzle's speeds, change speed only at marked times, and never go backward.
 - Every report is true of the answer, with its whole numbers exact.
-- No other race fits the rules and the reports, even if a wait, a steady stretch or a spell side by side may have ended later than is said, and setting off or stopping counts as a change of pace.
+- No other race fits the rules and the reports, even if the reports are read loosely.
 - A model of a pupil draws the whole answer from the reports.
+
+Read *loosely*, a wait, a steady stretch or a spell side by side may have ended later than is said. Setting off counts as speeding up, and stopping as slowing down.
 
 **Proved.**
 
 - A wait, a steady stretch or a spell side by side is reported whole. Setting off and stopping aren't called speeding up and slowing down, and riders who stop together aren't said to ride side by side.
-- No report of overtaking is true of a rider who never gets ahead, or at any time or post where the two ride alongside each other, or of a rider whose only lead comes from riding alongside and then pulling ahead for good.
-- The minute that's worked out for an overtaking halfway between marks is exactly halfway, and there's none if that would be a fraction. Putting it into words is only tested.
+- Catching up isn't reported as overtaking. Nor is riding alongside someone, even if the rider then pulls ahead for good.
+- The minute that's worked out for an overtaking halfway between marks is exact, and there's none if it would be a fraction.
 - The model of a pupil never guesses: each leg that it draws is part of every race that fits.
 - Each step of the working draws a leg of the answer, and has a reason against every other speed. The steps begin at the blank grid and end at the answer.
-- Every reason is true, and no fewer reports would do. The reports named rule out that drawing, or that speed given only the steps before. They're read as loosely as above.
-- `--check` calls a drawing right exactly when it's the answer or a beginning of it, and finished exactly when it's the whole answer. When it lists the reports that each rule out a drawing, it lists just those, and all of them. It saves nothing.
+- Every reason is true: its reports rule out that drawing, or that speed given only the steps before.
+- `--check` calls a drawing right exactly when it's the answer or a beginning of it, and finished exactly when it's the whole answer. It saves nothing.
+- With the reports read loosely, no reason could be shorter, and a list of the reports that each rule out a drawing has all of those and no others. Read strictly, fewer reports may do. So if a pupil draws a 20-minute wait as 30 minutes, `--check` says that it's wrong, but may not quote the report about that wait.
 
-**Where the proofs stop.** They're about the race and the reports as data, with the meanings in src/meaning.stet. They say nothing of the words or the pictures that are made from that data, of how a typed drawing is matched to the riders, or of whether the maker and the searches finish. A pupil who gives the words other meanings may find a second graph, or none. So the printed rules say what overtaking, pedalling and catching up mean.
+**Where the proofs stop.** They're about the race and the reports as data, counted in legs, with the meanings in src/meaning.stet. These jobs are only tested: turning legs into minutes, writing the words, drawing the pictures, and reading the names and distances that are typed for `--check`. Nor is it proved that the maker and the searches finish. A pupil who gives the words other meanings may find a second graph, or none. So the printed rules say what overtaking, pedalling and catching up mean.
 
 **Only tested.** For a few hundred seeds, shared among the three choices of `--every`, `stet test --thorough` reads the saved pages as a person would, by the words and the axes' numbers that are printed on them:
 
@@ -103,7 +106,7 @@ These are only tested too:
 - The maker always finds a puzzle that passes the checks.
 - A seed and a level go on making the same puzzle. The tests hold over 150 seeds to their puzzles, including the example above.
 - The model of a pupil thinks only as far ahead as the level allows.
-- Which of two equal reasons is given, which rider's step comes next, and which reports a hint quotes. A slow model that tries every race checks these when 8 legs or fewer are left to draw, which covers all of an easy puzzle. Earlier in a race, they're only compared with a few worked examples.
+- Which of two equal reasons is given, which rider's step comes next, and which reports a hint quotes. A slow model that tries every race checks these when 8 legs or fewer are left to draw, which covers all of an easy puzzle. For a hard puzzle's steps, it checks the last 6. Earlier in a race, they're only compared with a few worked examples.
 - A hint's words don't give the speed, and following the hints takes a pupil through the printed steps to the key's graph.
 - `--every` changes only the times and the name, in print, on each page and in a verdict. src/maker.stet and src/verdict.stet are never given it.
 - `--steps` leaves the puzzle, the sheet and the key as they are.
