@@ -433,8 +433,37 @@ const easy_7_with_steps = """
   Step 4: Pia is stopped from minute 10 to 20. Not 3 km (report 3), nor 5 km (report 3).
   Step 5: Lena is stopped from minute 20 to 30. Not 3 km (report 2), nor 5 km (report 2).
   Step 6: Pia rides 3 km from minute 20 to 30. Not stopped (report 3), nor 5 km (report 4).
-  Step 7: Lena rides 3 km from minute 30 to 40. Not stopped (report 5), nor 5 km (report 5).
+  Step 7: Lena rides 3 km from minute 30 to 40. Not stopped (report 2), nor 5 km (report 5).
   Step 8: Pia rides 5 km from minute 30 to 40. Not stopped (report 4), nor 3 km (report 4).
+
+  """
+
+const easy_30_with_steps = """
+  Puzzle 30 (easy)
+
+  Cleo and Mo raced to see who could get furthest in 40 minutes. Draw each rider's line.
+
+  Everyone starts together at 0 km, and nobody goes backward.
+  Riders only change speed, stop or set off at the marked times, every 10 minutes.
+  To overtake is to go straight past. Catching up and riding alongside doesn't count.
+  A rider who is pedalling is moving, never stopped. To catch up is to come level from behind.
+  The reporter didn't see everything, but exactly one graph fits.
+  The only speeds are: stopped, 2 km in 10 minutes, 6 km in 10 minutes.
+
+   1. Cleo waited from minute 10 to minute 30, mending a puncture.
+   2. After 20 minutes, Mo had covered 4 km.
+   3. At minute 20, Cleo was 2 km ahead of Mo.
+   4. With a ring of the bell, Mo overtook Cleo at minute 35!
+
+  Working
+  Step 1: Mo rides 2 km from minute 0 to 10. Not stopped (report 2), nor 6 km (report 2).
+  Step 2: Mo rides 2 km from minute 10 to 20. Not stopped (report 2), nor 6 km (report 2).
+  Step 3: Cleo rides 6 km from minute 0 to 10. Not stopped (report 1), nor 2 km (report 3).
+  Step 4: Cleo is stopped from minute 10 to 20. Not 2 km (report 1), nor 6 km (report 1).
+  Step 5: Cleo is stopped from minute 20 to 30. Not 2 km (report 1), nor 6 km (report 1).
+  Step 6: Mo is stopped from minute 20 to 30. Not 2 km (report 4), nor 6 km (report 4).
+  Step 7: Cleo rides 2 km from minute 30 to 40. Not stopped (report 1), nor 6 km (report 4).
+  Step 8: Mo rides 6 km from minute 30 to 40. Not stopped (report 4), nor 2 km (report 4).
 
   """
 
@@ -479,7 +508,7 @@ const hard_16_with_steps = """
   Step 14: Finn is stopped from minute 40 to 50. Not 1 km (report 7), nor 2 km (report 7), nor 6 km (report 7).
   Step 15: Mo rides 2 km from minute 30 to 40. Not stopped (report 6), nor 1 km (reports 6, 8), nor 6 km (report 5).
   Step 16: Mo rides 1 km from minute 40 to 50. Not stopped (report 8), nor 2 km (report 6), nor 6 km (report 6).
-  Step 17: Finn rides 6 km from minute 50 to 60. Not stopped (report 11), nor 1 km (report 11), nor 2 km (report 11).
+  Step 17: Finn rides 6 km from minute 50 to 60. Not stopped (report 7), nor 1 km (report 11), nor 2 km (report 11).
   Step 18: Mo rides 1 km from minute 50 to 60. Not stopped (report 8), nor 2 km (report 8), nor 6 km (report 8).
 
   """
@@ -487,6 +516,7 @@ const hard_16_with_steps = """
 test "--steps prints the working after the puzzle" with scenarios {
   (arguments, printed) = each(
     ("--level easy --seed 7", easy_7_with_steps),
+    ("--level easy --seed 30", easy_30_with_steps),
     ("--level hard --seed 16", hard_16_with_steps),
   )
   with_tool(() => {
@@ -587,6 +617,56 @@ test "--check lists the reports that each rule out a drawing" with scenarios {
        3. Pia overtook Lena, going from behind at minute 20 to ahead at minute 30!
        4. Pia sped up at minute 30.
        5. At minute 40, Lena was trailing Pia by 3 km.
+
+      """
+  })
+}
+
+test "--check blames a wait that's drawn too long on its report" with scenarios {
+  with_tool(() => {
+    expect verdict_on(:easy, 7, "Lena 0 5 5 5 5") == """
+      Each report below rules out this drawing:
+       2. Lena waited at the 5 km post for 20 minutes, letting some ducks cross.
+
+      """
+  })
+}
+
+test "--check blames a wait that's begun too early on its report" with scenarios {
+  with_tool(() => {
+    expect verdict_on(:easy, 18, "Cleo 0 1 1") == """
+      Each report below rules out this drawing:
+       2. Cleo waited from minute 20 to minute 30, mending a puncture.
+
+      """
+
+    slower = run_command("--level easy --seed 18 --every 15 --check 'Cleo 0 1 1'")
+    expect slower.exit_code == 0 and slower.stdout == """
+      Puzzle 18 (easy, every 15 minutes)
+
+      Each report below rules out this drawing:
+       2. Cleo waited from minute 30 to minute 45, mending a puncture.
+
+      """
+  })
+}
+
+test "--check lets a steady stretch begin early, and stopping count as slowing down"
+    with scenarios {
+  with_tool(() => {
+    // Report 4 has Lena at one steady speed from minute 20.
+    expect verdict_on(:easy, 110, "Lena 0 2 6 10 14") == """
+      Together, the reports below rule out this drawing:
+       3. Mo waited at the 4 km post for 20 minutes, held up by a flock of sheep.
+       5. With a ring of the bell, Lena overtook Mo at minute 25!
+
+      """
+
+    // Report 1 has Kofi slow down at minute 10.
+    expect verdict_on(:easy, 31, "Kofi 0 4 4") == """
+      Together, the reports below rule out this drawing:
+       2. At minute 10, Finn was spotted at the 4 km post.
+       4. Finn overtook Kofi at minute 30!
 
       """
   })
@@ -721,7 +801,7 @@ const easy_7_every_15_with_steps = """
   Step 4: Pia is stopped from minute 15 to 30. Not 3 km (report 3), nor 5 km (report 3).
   Step 5: Lena is stopped from minute 30 to 45. Not 3 km (report 2), nor 5 km (report 2).
   Step 6: Pia rides 3 km from minute 30 to 45. Not stopped (report 3), nor 5 km (report 4).
-  Step 7: Lena rides 3 km from minute 45 to 60. Not stopped (report 5), nor 5 km (report 5).
+  Step 7: Lena rides 3 km from minute 45 to 60. Not stopped (report 2), nor 5 km (report 5).
   Step 8: Pia rides 5 km from minute 45 to 60. Not stopped (report 4), nor 3 km (report 4).
 
   """
