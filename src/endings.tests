@@ -23,7 +23,7 @@ test "the search finds an ending just when trying them all does" (seed: u32) {
   drawn: Race = List.filled_by(3, _ => copy rides[rng.below(rides.size)][..1 + rng.below(3)])
 
   fitting = model.all_races(3, [0, 1, 4], drawn)
-    .filter(race => { reports.all(said => model.is_true(said, race)) })
+    .filter(race => { reports.all(said => model.is_fairly_true(said, race)) })
 
   match Endings.of(course, drawn).race_with(reports) {
     some(race) => expect fitting.has(race)

@@ -59,11 +59,11 @@ pub spec fn is_set_of(reports: [Report], cited: [Int]) -> Bool {
   }
 }
 
-// No way of finishing the drawing makes all of the cited reports true.
+// No way of finishing the drawing makes all of the cited reports true, read fairly.
 pub spec fn rules_out(course: Course, reports: [Report], cited: [Int], drawn: [Ride]) -> Bool {
   is_set_of(reports, cited) and every rides: List<Ride> {
     if finishes(course, drawn, rides) {
-      any index in cited { not is_true(reports[index], rides) }
+      any index in cited { not is_fairly_true(reports[index], rides) }
     }
   }
 }
@@ -105,6 +105,7 @@ pub proof fn some_speed_comes_next(course: Course, reports: [Report], drawn: [Ri
   }
 }
 
+// This reads a report loosely, which suits showing that no other race fits.
 pub spec fn is_true(said: Report, rides: [Ride]) -> Bool {
   match said {
     :solo(rider, deed) => rider < rides.size and did(deed, rides[rider])
@@ -169,6 +170,30 @@ pub spec fn overtook_at(ride: [Int], other: [Int], mark: Int, km: Int) -> Bool {
         == (km - other[mark]) * (ride[mark + 1] - ride[mark]))
 }
 
+// This reads a report fairly, as a pupil may be held to it, which suits blaming a drawing.
+pub spec fn is_fairly_true(said: Report, rides: [Ride]) -> Bool {
+  is_true(said, rides) and match said {
+    :solo(rider, deed) => did_fairly(deed, rides[rider])
+    :pair(_, _, _) => true
+  }
+}
+
+// A wait is exactly as long as is said, and begins and ends at any times that are given.
+pub spec fn did_fairly(deed: Deed, ride: [Int]) -> Bool {
+  did(deed, ride) and match deed {
+    :waited(span) => is_at_post_only(ride, ride[span.from], span.from, span.to)
+    :waited_at(km, legs) => any mark in 0..ride.size - legs {
+      is_at_post_only(ride, km, mark, mark + legs)
+    }
+    :reached(_, _) | :kept_pace(_) | :sped_up(_) | :slowed(_) => true
+  }
+}
+
+// The rider is at the post from the one mark to the other, and at no other time.
+pub spec fn is_at_post_only(ride: [Int], km: Int, from: Int, to: Int) -> Bool {
+  every mark in 0..ride.size { (ride[mark] == km) == (from <= mark <= to) }
+}
+
 // Either ride would do as well as the other, on either side of the meeting.
 pub spec fn can_stand_in(meeting: Meeting, ride: [Int], twin: [Int]) -> Bool {
   every other: List<Int> {
@@ -204,8 +229,7 @@ pub proof fn only_legs_at_the_post_matter(
   }
 }
 
-// `is_true` reads a report loosely, which suits showing that no other race fits. This reads it
-// strictly, which is how it has to hold of the answer.
+// This reads a report strictly, which is how it has to hold of the answer.
 pub spec fn is_strictly_true(said: Report, rides: [Ride]) -> Bool {
   is_true(said, rides) and match said {
     :solo(rider, deed) => did_strictly(deed, rides[rider])

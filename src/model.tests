@@ -29,6 +29,7 @@ pub fn overtakings(ride: [Int], other: [Int]) -> List<Int> {
   ticks
 }
 
+// Reads the report loosely.
 pub fn is_true(report: Report, race: [List<Int>]) -> Bool {
   end = (race[0].size - 1) * 60
   match report {
@@ -69,6 +70,32 @@ pub fn is_true(report: Report, race: [List<Int>]) -> Bool {
           and every tick in span.from * 60..span.to * 60 + 1 { lead(ride, other, tick) == 0 }
       }
     }
+  }
+}
+
+// Returns the first and the last tick of each time that the rider stands still.
+fn waits(ride: [Int]) -> List<(Int, Int)> {
+  var found = List<(Int, Int)>()
+  for tick in 0..(ride.size - 1) * 60 {
+    if pace(ride, tick) > 0 { continue }
+    if found.last()?.1 == tick {
+      found[found.size - 1].1 += 1
+    } else {
+      found.push((tick, tick + 1))
+    }
+  }
+
+  found
+}
+
+// Reads the report as a reason does.
+pub fn is_fairly_true(report: Report, race: [List<Int>]) -> Bool {
+  match report {
+    :solo(rider, :waited(span)) => waits(race[rider]).has((span.from * 60, span.to * 60))
+    :solo(rider, :waited_at(km, legs)) => waits(race[rider]).any(((from, to)) => {
+      position(race[rider], from) == km * 60 and to - from == legs * 60
+    })
+    else => is_true(report, race)
   }
 }
 
@@ -116,7 +143,9 @@ pub fn all_races(legs: Int, speeds: [Int], drawn: [List<Int>]) -> List<List<List
 fn truths_of(course: Course, reports: [Report], drawn: [List<Int>]) -> List<Int> {
   races = all_races(course.legs, course.speeds.map(speed => Int(speed)), drawn)
   Set.of(races.map(race => {
-    List.filled_by(reports.size, at => if is_true(reports[at], race) { 1 << at } else { 0 }).sum()
+    List
+      .filled_by(reports.size, at => if is_fairly_true(reports[at], race) { 1 << at } else { 0 })
+      .sum()
   })).keys()
 }
 

@@ -18,9 +18,18 @@ test "of equal sets, the reason is the first in number order: 1, 4 before 2, 3" 
   expect reason_for(solo, reports, [[0, 2]], 1) is none
 }
 
-test "reports are read loosely, so a longer wait or setting off isn't ruled out" {
+test "a longer wait is ruled out, but setting off counts as speeding up" {
   reports: List<Report> = [:solo(0, :waited(Span { from: 1, to: 2 })), :solo(0, :sped_up(3))]
-  expect reason_for(solo, reports, [[0, 2, 2, 2, 4]], 2) is none
+  expect lone_reasons(solo, reports, [[0, 2, 2, 2, 4]]) == [0]
+  expect reason_for(solo, reports[1..], [[0, 2, 2, 2, 4]], 1) is none
+}
+
+test "a wait at a post may be at any time, even the start or the end, but is just as long as is said" {
+  reports: List<Report> = [:solo(0, :waited_at(0, 2)), :solo(0, :waited_at(2, 1))]
+  expect lone_reasons(solo, reports, [[0, 0, 0, 2, 2]]).is_empty()
+  expect lone_reasons(solo, reports, [[0, 0, 2, 2]]) == [0]
+  expect lone_reasons(solo, reports, [[0, 0, 2, 2, 2]]) == [0, 1]
+  expect lone_reasons(solo, reports[..1], [[0, 0, 0, 0]]) == [0]
 }
 
 test "any drawing's reason is the one that trying every race gives" (seed: u64, is_easy: Bool) {
