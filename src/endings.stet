@@ -1,14 +1,15 @@
 // The ways of finishing a drawing, and a search among them for one that makes some reports true.
+// The reports are read fairly here.
 //
 // A few reports leave billions of races open, and may say nothing until the last leg, so a search
 // that draws leg by leg would take hours. This one keeps a list of whole rides for each rider, and
 // lets each report in turn narrow the lists.
 import ./meaning {
-  begins, can_stand_in, finishes, is_drawing, is_true, keeps_rules, met, never_goes_back,
-  rules_forbid_going_back,
+  begins, can_stand_in, did_fairly, finishes, is_drawing, is_fairly_true, is_whole, keeps_rules,
+  met, rules_forbid_going_back,
 }
 import ./race { Course, Race, Ride, distance }
-import ./report { Meeting, Report }
+import ./report { Deed, Meeting, Report }
 
 pub type Endings { pub readonly course: Course, pub readonly drawn: Race, rides: List<List<Ride>> }
   // Taking one ride from each list gives just the races that finish the drawing.
@@ -21,10 +22,6 @@ pub type Endings { pub readonly course: Course, pub readonly drawn: Race, rides:
   claim every own in @rides {
     every ride in own { is_whole(@course, ride) }
   }
-
-spec fn is_whole(course: Course, ride: [Int]) -> Bool {
-  ride.size == course.legs + 1 and never_goes_back(ride)
-}
 
 pub fn Endings.of(course: Course, drawn: [Ride]) -> Endings {
   proved require is_drawing(course, drawn)
@@ -74,7 +71,7 @@ pub fn Endings.race_with(self, reports: [Report]) -> Race? {
 }
 
 pub spec fn are_true(reports: [Report], race: [Ride]) -> Bool {
-  every said in reports { is_true(said, race) }
+  every said in reports { is_fairly_true(said, race) }
 }
 
 // The rides that a rider may still have.
@@ -103,11 +100,20 @@ fn search(course: Course, reports: [Report], choices: [Choice]) -> Race? {
   rest = reports[..next] + reports[next + 1..]
   match reports[next] {
     :solo(rider, deed) => {
-      kept = choices[rider].filter(ride => deed.allows(course.legs, ride))
+      kept = doers_of(course, deed, choices[rider])
       search(course, rest, narrowed(choices, rider, kept))
     }
     :pair(rider, other, meeting) => search_by_meeting(course, rider, other, meeting, rest, choices)
   }
+}
+
+// Returns the rides that the deed is true of.
+fn doers_of(course: Course, deed: Deed, choice: Choice) -> List<[Int]> {
+  proved require every ride in choice { is_whole(course, ride) }
+  claim every ride in result { choice.has(ride) }
+  claim every ride in choice { result.has(ride) == did_fairly(deed, ride) }
+
+  choice.filter(ride => deed.holds(course, ride))
 }
 
 // The easiest report is taken first, since it shortens the lists for the others.
@@ -119,7 +125,7 @@ fn effort(said: Report, choices: [Choice]) -> Int {
 }
 
 spec fn is_wanted(choices: [Choice], first: Report, rest: [Report], race: [Ride]) -> Bool {
-  is_among(choices, race) and is_true(first, race) and are_true(rest, race)
+  is_among(choices, race) and is_fairly_true(first, race) and are_true(rest, race)
 }
 
 // Splits the shorter of the two riders' lists into groups that the meeting can't tell apart, and

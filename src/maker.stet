@@ -2,7 +2,9 @@
 import random { Rng }
 import ./facts { Fact, facts_of }
 import ./invent { invent_race, invent_speeds }
-import ./meaning { fits, is_strictly_true, never_goes_back, rules_forbid_going_back }
+import ./meaning {
+  fits, is_fairly_true, is_strictly_true, never_goes_back, rules_forbid_going_back,
+}
 import ./pupil { can_solve, pencil_in }
 import ./puzzle { Puzzle }
 import ./race { Course, Ride }
@@ -22,6 +24,9 @@ pub type Made { pub readonly puzzle: Puzzle, pub readonly facts: List<Fact> }
 
   // Each report is true of the answer in its strict sense too, so a wait is reported whole.
   claim every said in @puzzle.reports { is_strictly_true(said, @puzzle.answer) }
+
+  // No report, read as a reason reads it, can be held against a drawing that's right.
+  claim every said in @puzzle.reports { is_fairly_true(said, @puzzle.answer) }
 
 // The puzzle with the fewest reports is chosen from this many.
 const drafts_per_puzzle = 6

@@ -33,6 +33,10 @@ pub spec fn never_goes_back(ride: [Int]) -> Bool {
   }
 }
 
+pub spec fn is_whole(course: Course, ride: [Int]) -> Bool {
+  ride.size == course.legs + 1 and never_goes_back(ride)
+}
+
 pub proof fn rules_forbid_going_back(course: Course) {
   claim every ride: List<Int> {
     if keeps_rules(course, ride) { never_goes_back(ride) }

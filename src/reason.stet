@@ -1,6 +1,6 @@
-// Why a drawing is wrong: the fewest reports that rule it out.
+// Why a drawing is wrong: the fewest reports that rule it out, read fairly.
 import ./endings { Endings }
-import ./meaning { finishes, is_drawing, is_reason, is_set_of, is_true, rules_out }
+import ./meaning { finishes, is_drawing, is_fairly_true, is_reason, is_set_of, rules_out }
 import ./race { Course, Ride }
 import ./report { Report }
 
@@ -66,7 +66,7 @@ pub fn lone_reasons(course: Course, reports: [Report], drawn: [Ride]) -> Cited {
 spec fn is_ending(course: Course, reports: [Report], drawn: [Ride], truths: [Bool]) -> Bool {
   truths.size == reports.size and any race: List<Ride> {
     finishes(course, drawn, race) and every index in 0..reports.size {
-      if truths[index] { is_true(reports[index], race) }
+      if truths[index] { is_fairly_true(reports[index], race) }
     }
   }
 }
@@ -78,7 +78,7 @@ fn truths_with(endings: Endings, reports: [Report], cited: [Int]) -> List<Bool>?
   claim if result is some(truths) { is_ending(endings.course, reports, endings.drawn, truths) }
 
   race = try endings.race_with(cited.map(index => reports[index]))
-  reports.map(said => said.allows(endings.course, race))
+  reports.map(said => said.holds(endings.course, race))
 }
 
 // Returns every set of this many reports, in number order.

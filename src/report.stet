@@ -1,10 +1,13 @@
 // What a reporter can say, and which drawings agree with it.
 //
-// Each report is read loosely. "Waited from minute 20 to 30" allows a longer wait, for instance. A
-// graph that's the only one under this reading is then the only one under any stricter reading too.
+// `allows` reads a report loosely. "Waited from minute 20 to 30" allows a longer wait, for
+// instance. A graph that's the only one under this reading is then the only one under any stricter
+// reading too.
+//
+// `holds` reads it fairly, which is how reasons do, so that a longer wait is blamed on its report.
 import ./meaning {
-  begins, can_stand_in, did, grows_into, is_drawing, is_true, met, never_goes_back,
-  only_legs_at_the_post_matter, overtook_at,
+  begins, can_stand_in, did, did_fairly, grows_into, is_drawing, is_fairly_true, is_true, is_whole,
+  met, never_goes_back, only_legs_at_the_post_matter, overtook_at,
 }
 import ./race { Course, Ride, distance, speed_in }
 
@@ -126,6 +129,31 @@ pub fn Meeting.allows(self, legs: Size, ride: [Int], other: [Int]) -> Bool {
     :joined(span) => span.to <= legs
       and (span.from == 0 or last < span.from - 1 or ride[span.from - 1] < other[span.from - 1])
       and every mark in span.from..min(span.to, last) + 1 { ride[mark] == other[mark] }
+  }
+}
+
+// Whether the report is true of a finished race, read fairly.
+pub fn Report.holds(self, course: Course, race: [Ride]) -> Bool {
+  proved require every ride in race { is_whole(course, ride) }
+  claim result == is_fairly_true(self, race)
+
+  match self {
+    :solo(rider, deed) => rider < race.size and deed.holds(course, race[rider])
+    :pair(_, _, _) => @allows(course, race)
+  }
+}
+
+pub fn Deed.holds(self, course: Course, ride: [Int]) -> Bool {
+  proved require is_whole(course, ride)
+  claim result == did_fairly(self, ride)
+
+  @allows(course.legs, ride) and match self {
+    :waited(span) => (span.from == 0 or speed_in(ride, span.from - 1) > 0)
+      and (span.to == course.legs or speed_in(ride, span.to) > 0)
+    :waited_at(km, length) => every mark in length + 1..ride.size {
+      ride[mark - length - 1] != km or ride[mark] != km
+    }
+    :reached(_, _) | :kept_pace(_) | :sped_up(_) | :slowed(_) => true
   }
 }
 

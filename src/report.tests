@@ -33,6 +33,7 @@ test "each report agrees with the model on every small race, and on each part of
       for report in reports {
         is_true = model.is_true(report, [ride, other])
         expect report.allows(course, [ride, other]) == is_true
+        expect report.holds(course, [ride, other]) == model.is_fairly_true(report, [ride, other])
         if not is_true { continue }
         for size in 1..=4 {
           for other_size in 1..=4 {
