@@ -492,19 +492,19 @@ const hard_16_with_steps = """
   11. At minute 60, Mo was trailing Finn by 7 km.
 
   Working
-  Step 1: Gita rides 6 km from minute 0 to 10. Not stopped (report 3), nor 1 km (report 3), nor 2 km (report 3).
-  Step 2: Finn rides 6 km from minute 0 to 10. Not stopped (report 2), nor 1 km (report 2), nor 2 km (report 2).
+  Step 1: Gita rides 6 km from minute 0 to 10. Not stopped (report 2), nor 1 km (report 3), nor 2 km (report 3).
+  Step 2: Finn rides 6 km from minute 0 to 10. Not stopped (report 1), nor 1 km (report 2), nor 2 km (report 2).
   Step 3: Mo rides 6 km from minute 0 to 10. Not stopped (report 1), nor 1 km (report 1), nor 2 km (report 1).
-  Step 4: Gita rides 6 km from minute 10 to 20. Not stopped (report 3), nor 1 km (report 3), nor 2 km (report 3).
-  Step 5: Finn rides 6 km from minute 10 to 20. Not stopped (report 2), nor 1 km (report 2), nor 2 km (report 2).
+  Step 4: Gita rides 6 km from minute 10 to 20. Not stopped (report 2), nor 1 km (report 3), nor 2 km (report 3).
+  Step 5: Finn rides 6 km from minute 10 to 20. Not stopped (report 1), nor 1 km (report 2), nor 2 km (report 2).
   Step 6: Mo rides 6 km from minute 10 to 20. Not stopped (report 1), nor 1 km (report 1), nor 2 km (report 1).
-  Step 7: Finn rides 1 km from minute 20 to 30. Not stopped (reports 2, 4), nor 2 km (reports 5, 6, 8), nor 6 km (report 5).
+  Step 7: Finn rides 1 km from minute 20 to 30. Not stopped (report 2), nor 2 km (reports 5, 6, 8), nor 6 km (report 5).
   Step 8: Gita rides 1 km from minute 20 to 30. Not stopped (report 2), nor 2 km (report 2), nor 6 km (report 2).
   Step 9: Gita rides 1 km from minute 30 to 40. Not stopped (report 4), nor 2 km (report 4), nor 6 km (report 4).
   Step 10: Gita rides 2 km from minute 40 to 50. Not stopped (report 9), nor 1 km (report 10), nor 6 km (report 10).
   Step 11: Gita rides 2 km from minute 50 to 60. Not stopped (report 9), nor 1 km (report 9), nor 6 km (report 9).
-  Step 12: Mo rides 2 km from minute 20 to 30. Not stopped (report 5), nor 1 km (report 5), nor 6 km (reports 5, 6).
-  Step 13: Finn rides 6 km from minute 30 to 40. Not stopped (report 5), nor 1 km (report 5), nor 2 km (reports 5, 6).
+  Step 12: Mo rides 2 km from minute 20 to 30. Not stopped (report 5), nor 1 km (report 1), nor 6 km (reports 5, 6).
+  Step 13: Finn rides 6 km from minute 30 to 40. Not stopped (report 5), nor 1 km (report 2), nor 2 km (reports 5, 6).
   Step 14: Finn is stopped from minute 40 to 50. Not 1 km (report 7), nor 2 km (report 7), nor 6 km (report 7).
   Step 15: Mo rides 2 km from minute 30 to 40. Not stopped (report 6), nor 1 km (reports 6, 8), nor 6 km (report 5).
   Step 16: Mo rides 1 km from minute 40 to 50. Not stopped (report 8), nor 2 km (report 6), nor 6 km (report 6).
@@ -651,6 +651,33 @@ test "--check blames a wait that's begun too early on its report" with scenarios
   })
 }
 
+test "--check doesn't take standing together for riding side by side" with scenarios {
+  with_tool(() => {
+    expect verdict_on(:easy, 28, "Finn 0 0, Pia 0 0") == """
+      Each report below rules out this drawing:
+       1. Finn and Pia rode side by side from the start until minute 10.
+       2. Pia waited from minute 10 to minute 20, signing autographs.
+
+      """
+  })
+}
+
+test "--check blames a spell side by side that's drawn too long on its report" with scenarios {
+  with_tool(() => {
+    expect verdict_on(:easy, 217, "Hugo 0 5 7, Elif 0 5 7") == """
+      Each report below rules out this drawing:
+       1. Elif and Hugo rode side by side from the start until minute 10.
+
+      """
+
+    expect verdict_on(:medium, 54, "Mo 0 4 4 4 8 12, Sami 0 2 2 4 8 12") == """
+      Each report below rules out this drawing:
+       9. Sami caught up with Mo at minute 30, and they rode side by side until minute 40.
+
+      """
+  })
+}
+
 test "--check lets a steady stretch begin early, and stopping count as slowing down"
     with scenarios {
   with_tool(() => {
@@ -676,9 +703,9 @@ test "--check gives the reason if no report is enough alone" with scenarios {
   with_tool(() => {
     expect verdict_on(:medium, 3, "Mo 0 1") == """
       Together, the reports below rule out this drawing:
+       1. Jun and Nia rode side by side from the start until minute 20.
        3. Mo slowed down at minute 10.
        7. With a ring of the bell, Nia overtook Mo at minute 30!
-      10. At minute 50, Nia was spotted at the 13 km post.
 
       """
   })
