@@ -1,6 +1,7 @@
 import random
 import ./facts
 import ./model
+import ./report { Span }
 
 const course = Course { riders: 3, legs: 3, speeds: [0, 1, 4] }
 
@@ -28,5 +29,22 @@ test "the search finds an ending just when trying them all does" (seed: u32) {
   match Endings.of(course, drawn).race_with(reports) {
     some(race) => expect fitting.has(race)
     none => expect fitting.is_empty()
+  }
+}
+
+test "the search reads every spell side by side as the model does, however much is drawn" {
+  two = Course { riders: 2, legs: 3, speeds: [0, 1, 4] }
+  to = each(1..=3)
+  said = Report.pair(0, 1, :joined(Span { from: each(0..to), to }))
+  starts = [0, 1, 2, 3].flat_map(legs => model.all_rides(legs, [0, 1, 4]))
+  for ride in starts {
+    for other in starts {
+      fitting = model.all_races(3, [0, 1, 4], [ride, other])
+        .filter(race => model.is_fairly_true(said, race))
+      match Endings.of(two, [ride, other]).race_with([said]) {
+        some(race) => expect fitting.has(race)
+        none => expect fitting.is_empty()
+      }
+    }
   }
 }

@@ -178,7 +178,7 @@ pub spec fn overtook_at(ride: [Int], other: [Int], mark: Int, km: Int) -> Bool {
 pub spec fn is_fairly_true(said: Report, rides: [Ride]) -> Bool {
   is_true(said, rides) and match said {
     :solo(rider, deed) => did_fairly(deed, rides[rider])
-    :pair(_, _, _) => true
+    :pair(rider, other, meeting) => met_fairly(meeting, rides[rider], rides[other])
   }
 }
 
@@ -196,6 +196,19 @@ pub spec fn did_fairly(deed: Deed, ride: [Int]) -> Bool {
 // The rider is at the post from the one mark to the other, and at no other time.
 pub spec fn is_at_post_only(ride: [Int], km: Int, from: Int, to: Int) -> Bool {
   every mark in 0..ride.size { (ride[mark] == km) == (from <= mark <= to) }
+}
+
+// Two who rode side by side were both moving throughout. Unless the race ended then, they aren't
+// level at the next mark.
+pub spec fn met_fairly(meeting: Meeting, ride: [Int], other: [Int]) -> Bool {
+  met(meeting, ride, other) and match meeting {
+    :joined(span) => (span.to == ride.size - 1 or ride[span.to + 1] != other[span.to + 1])
+      and every leg in span.from..span.to {
+        ride[leg] < ride[leg + 1] and other[leg] < other[leg + 1]
+      }
+    :led(_, _) | :overtook_on(_) | :overtook_during(_) | :overtook_halfway(_) | :overtook_at(_) =>
+      true
+  }
 }
 
 // Either ride would do as well as the other, on either side of the meeting.
