@@ -13,7 +13,7 @@
 7. A pupil can work the graph out from left to right, without guessing.
 8. A seed and a level always make the same puzzle, in later versions too, so that an old sheet gets a key that's right for it. They keep their riders' names, speeds, graph, and numbered reports with their meanings. The wording may change. `--steps` makes no difference to the puzzle, the sheet or the key. `--every` changes only the times and the puzzle's name: the lines and pins, and the grid's size and place, are the same. With `--every 10`, everything is as it is without the option.
 9. No word is cut off on any page, and every rule is inside its panel. Each page is one A4 page, and the key's grid lies exactly over the sheet's. Nothing overlaps on the page of steps.
-10. Every reason is true, and has the fewest reports: read fairly, the reports that it names really rule out that drawing, or that speed given only the steps before. "Each report below" lists every report that's enough alone. Read fairly, a wait is exactly as long as is said, and begins and ends at any times that are given. The steps end at the key's graph.
+10. Every reason is true, and has the fewest reports: read fairly, the reports that it names really rule out that drawing, or that speed given only the steps before. "Each report below" lists every report that's enough alone. Read fairly, a wait is exactly as long as is said, and begins and ends at any times that are given. Two who rode side by side were both moving throughout, and unless the race ended then, they aren't level at the next marked time. The steps end at the key's graph.
 11. `--check` says "Right" exactly when the drawing is the key's graph or a beginning of it. Beyond quoting reports, it never gives an undrawn leg's speed. It saves nothing.
 12. `--steps` and `--check` each answer within two seconds.
 13. A drawing gets the same verdict, citing the same report numbers, whatever `--every` is.

@@ -6,7 +6,7 @@
 // lets each report in turn narrow the lists.
 import ./meaning {
   begins, can_stand_in, did_fairly, finishes, is_drawing, is_fairly_true, is_whole, keeps_rules,
-  met, rules_forbid_going_back,
+  met_fairly, rules_forbid_going_back,
 }
 import ./race { Course, Race, Ride, distance }
 import ./report { Deed, Meeting, Report }
@@ -165,7 +165,7 @@ fn search_by_meeting(
     // With this group, the partners are just the rides that make the meeting true.
     prove every race: List<Ride> {
       if is_among(grouped, race) {
-        partners.has(race[many]) == met(meeting, race[rider], race[other])
+        partners.has(race[many]) == met_fairly(meeting, race[rider], race[other])
       }
     } by {
       prove is_whole(course, ride) and is_whole(course, race[few]) and is_whole(course, race[many])
@@ -206,14 +206,18 @@ fn partners_of(
   claim every partner in result { choice.has(partner) }
   claim every partner in choice {
     result.has(partner)
-      == if is_subject { met(meeting, ride, partner) } else { met(meeting, partner, ride) }
+      == if is_subject {
+        met_fairly(meeting, ride, partner)
+      } else {
+        met_fairly(meeting, partner, ride)
+      }
   }
 
   if is_subject {
-    return choice.filter(partner => meeting.allows(course.legs, ride, partner))
+    return choice.filter(partner => meeting.holds(course, ride, partner))
   }
 
-  choice.filter(partner => meeting.allows(course.legs, partner, ride))
+  choice.filter(partner => meeting.holds(course, partner, ride))
 }
 
 fn narrowed(choices: [Choice], rider: Int, kept: Choice) -> List<Choice> {

@@ -211,12 +211,12 @@ pub spec fn met_fairly(meeting: Meeting, ride: [Int], other: [Int]) -> Bool {
   }
 }
 
-// Either ride would do as well as the other, on either side of the meeting.
+// Either ride would do as well as the other, on either side of the meeting, read fairly.
 pub spec fn can_stand_in(meeting: Meeting, ride: [Int], twin: [Int]) -> Bool {
   every other: List<Int> {
     if never_goes_back(other) {
-      met(meeting, ride, other) == met(meeting, twin, other)
-        and met(meeting, other, ride) == met(meeting, other, twin)
+      met_fairly(meeting, ride, other) == met_fairly(meeting, twin, other)
+        and met_fairly(meeting, other, ride) == met_fairly(meeting, other, twin)
     }
   }
 }

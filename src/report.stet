@@ -7,7 +7,7 @@
 // `holds` reads it fairly, which is how reasons do, so that a longer wait is blamed on its report.
 import ./meaning {
   begins, can_stand_in, did, did_fairly, grows_into, is_drawing, is_fairly_true, is_true, is_whole,
-  met, never_goes_back, only_legs_at_the_post_matter, overtook_at,
+  met, met_fairly, never_goes_back, only_legs_at_the_post_matter, overtook_at,
 }
 import ./race { Course, Ride, distance, speed_in }
 
@@ -139,7 +139,8 @@ pub fn Report.holds(self, course: Course, race: [Ride]) -> Bool {
 
   match self {
     :solo(rider, deed) => rider < race.size and deed.holds(course, race[rider])
-    :pair(_, _, _) => @allows(course, race)
+    :pair(rider, other, meeting) =>
+      rider < race.size and other < race.size and meeting.holds(course, race[rider], race[other])
   }
 }
 
@@ -157,7 +158,17 @@ pub fn Deed.holds(self, course: Course, ride: [Int]) -> Bool {
   }
 }
 
-// Whether two finished rides are the same wherever this meeting could look.
+pub fn Meeting.holds(self, course: Course, ride: [Int], other: [Int]) -> Bool {
+  proved require is_whole(course, ride), is_whole(course, other)
+  claim result == met_fairly(self, ride, other)
+
+  if not @allows(course.legs, ride, other) { return false }
+  :joined(span) = self else return true
+  (span.to == course.legs or speed_in(ride, span.to) != speed_in(other, span.to))
+    and every leg in span.from..span.to { speed_in(ride, leg) > 0 }
+}
+
+// Whether two finished rides are the same wherever this meeting's `holds` could look.
 pub fn Meeting.sees_alike(self, ride: [Int], twin: [Int]) -> Bool {
   proved require ride.size == twin.size, never_goes_back(ride), never_goes_back(twin)
   claim if ride == twin { result }
@@ -168,7 +179,7 @@ pub fn Meeting.sees_alike(self, ride: [Int], twin: [Int]) -> Bool {
     :overtook_on(mark) => are_level(ride, twin, mark - 1, mark + 1)
     :overtook_during(leg) | :overtook_halfway(leg) => are_level(ride, twin, leg, leg + 1)
     :overtook_at(km) => pass_post_alike(ride, twin, km)
-    :joined(span) => are_level(ride, twin, span.from - 1, span.to)
+    :joined(span) => are_level(ride, twin, span.from - 1, span.to + 1)
   }
 }
 
