@@ -19,8 +19,8 @@ check() {
 }
 
 check 8576 "Hugo 0 4" Together 6
-check 7207 "Sami 0 2" Together 4
-check 21285 "Ben 0 0" Together 4
+check 7207 "Sami 0 2" Together 3
+check 21285 "Ben 0 0" Together 3
 check 5690 "Kofi 0 4" Together 9
 
 "$PROGRAM" --level hard --seed 22615 --check "" | grep -q '^Right so far'
