@@ -67,7 +67,20 @@ pub fn Endings.race_with(self, reports: [Report]) -> Race? {
   }
 
   lists = @rides.map(own => own.map(ride => ride[..]))
-  search(@course, reports, lists.map(own => own[..]))
+  search(@course, shortcuts(reports) + reports, lists.map(own => own[..]))
+}
+
+// A spell side by side splits the rides into hundreds of groups. That the two were level as it
+// ended splits them into a few, and so shortens the lists cheaply if it's taken first.
+fn shortcuts(reports: [Report]) -> List<Report> {
+  claim every race: List<Ride> {
+    if are_true(reports, race) { are_true(result, race) }
+  }
+
+  reports.filter_map(said => {
+    :pair(rider, other, :joined(span)) = said else return none
+    Report.pair(rider, other, :led(span.to, 0))
+  })
 }
 
 pub spec fn are_true(reports: [Report], race: [Ride]) -> Bool {

@@ -4,7 +4,7 @@
 set -e
 ulimit -t 2
 
-for seed in 7207 8576 13099 22615; do
+for seed in 2607 7207 8576 13099 22615; do
   "$PROGRAM" --level hard --seed $seed --steps > text 2> log
   test "$(grep -c '^Step ' text)" = 18
 done
@@ -22,6 +22,7 @@ check 8576 "Hugo 0 4" Together 6
 check 7207 "Sami 0 2" Together 3
 check 21285 "Ben 0 0" Together 3
 check 5690 "Kofi 0 4" Together 9
+check 2474 "Ben 0 2" Together 5
 
 "$PROGRAM" --level hard --seed 22615 --check "" | grep -q '^Right so far'
 
