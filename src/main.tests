@@ -561,6 +561,34 @@ test "if the page of steps can't be saved, it says so and prints no puzzle" with
   })
 }
 
+const link_advice = "If the folder is reached through a link, give --out the real folder."
+
+test "whichever save is denied, it says which, and ends with the advice about links"
+    with scenarios {
+  (options, denied) = each(
+    ("--out class", "class"),
+    ("--out class", "class/race-easy-7-sheet.svg"),
+    ("--out class", "class/race-easy-7-key.svg"),
+    ("--out class --steps", "class/race-easy-7-steps.svg"),
+    ("--every 15", "race-easy-7-every-15-key.svg"),
+  )
+  with_tool(() => {
+    scenarios.main_host().edit_disk(disk => { disk.denied = [denied] })
+    failed = run_command("--level easy --seed 7 {options}")
+    expect failed.exit_code == 1 and failed.stdout == ""
+    expect failed.stderr.ends_with("{denied}\": access is denied\n{link_advice}\n")
+  })
+}
+
+test "a save that fails for another reason gets no advice about links" with scenarios {
+  with_tool(() => {
+    scenarios.main_host().edit_disk(disk => { disk.free_bytes = 0 })
+    failed = run_command("--level easy --seed 7 --out {each("taken", "class")}")
+    expect failed.exit_code == 1 and failed.stderr.lines().size == 1
+    expect not failed.stderr.contains(link_advice)
+  })
+}
+
 fn check_steps_page(level: Level, seed: u64, minutes: Int) {
   asked = naming(level, seed, minutes)
   printed = run_command("{asked.options} --steps").stdout
