@@ -17,6 +17,7 @@
 11. `--check` says "Right" exactly when the drawing is the key's graph or a beginning of it. Beyond quoting reports, it never gives an undrawn leg's speed. It saves nothing.
 12. `--steps` and `--check` each answer within two seconds.
 13. A drawing gets the same verdict, citing the same report numbers, whatever `--every` is.
+14. The program may change files only in the current folder and the one that `--out` gives. It follows no link that's inside them and leads out.
 
 ## Other rules
 - The race lasts a fixed time, and has no finish line. Whoever gets furthest wins.

@@ -28,6 +28,10 @@ Every option can be left out. The level is then medium, the seed is random, the 
 
 It exits with 2 for a wrong option, and with 1 if it can't save or print.
 
+It won't save through a link that's in the current folder, or below it, and leads outside it, even if you may write there. After `ln -s ../elsewhere school`, `--out school` exits with 1, and `--out ../elsewhere` works. Nor will it save a page whose own name is a link. Whenever saving is denied access, the message ends with:
+
+    If the folder is reached through a link, give --out the real folder.
+
 ## Choosing the minutes between marked times
 
 `--every N` puts the marked times 10, 15 or 20 minutes apart, so that pupils have to read the time axis. Any other N exits with 2, and saves nothing.

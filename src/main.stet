@@ -68,24 +68,40 @@ fn stem_of(level: Level, seed: u64, timing: Timing) -> Text {
   "race-{level.name}-{seed}{suffix}"
 }
 
+// The folder or a page couldn't be saved, because access was denied.
+type SaveDenied { cause: io.Error }
+
+// Each page is a file's name and its picture.
+fn save_pages(folder: Path, pages: [(Text, Text)]) {
+  {
+    io.make_folders(folder)
+    for (file, picture) in pages { io.save("{folder}/{file}", picture) }
+  } catch e {
+    if e.reason is :denied { fail SaveDenied { cause: e } }
+    fail e
+  }
+}
+
 fn hand_out(level: Level, seed: u64, timing: Timing, folder: Path, has_steps: Bool) {
   (made, told) = puzzle_for(level, seed, timing)
   grid = Grid.for_race(made.puzzle.course, made.puzzle.answer)
   name = name_of(level, seed, timing)
 
   stem = stem_of(level, seed, timing)
-  io.make_folders(folder)
-  io.save("{folder}/{stem}-sheet.svg", draw_sheet(grid, told, name))
-  io.save("{folder}/{stem}-key.svg", draw_key(grid, made, told, name))
+  var pages: List<(Text, Text)> = [
+    ("{stem}-sheet.svg", draw_sheet(grid, told, name)),
+    ("{stem}-key.svg", draw_key(grid, made, told, name)),
+  ]
   var text = "{name}\n\n{told.page(grid.course)}"
   var saved = "{stem}-sheet.svg and {stem}-key.svg"
   if has_steps {
     steps = tell_steps(told, work_out(made.puzzle))
-    io.save("{folder}/{stem}-steps.svg", draw_steps(grid.course, steps, told, name))
+    pages.push(("{stem}-steps.svg", draw_steps(grid.course, steps, told, name)))
     text.add("\n{working_text(steps)}")
     saved = "{stem}-sheet.svg, {stem}-key.svg and {stem}-steps.svg"
   }
 
+  save_pages(folder, pages)
   io.write_stdout(text)
   io.print_error("Saved {saved}")
 }
@@ -112,6 +128,10 @@ fn main() -> u8 {
     return match e {
       Unreadable(fault) =>
         io.report(2, "bicycle-race: --check: {system.unquoted_line(fault.message)}")
+      SaveDenied(denied) => {
+        Log.line("bicycle-race: {denied.cause}")
+        io.report(1, "If the folder is reached through a link, give --out the real folder.")
+      }
       io.Error(reason) => io.report(1, "bicycle-race: {reason}")
     }
   }
