@@ -50,7 +50,7 @@ Add `--steps` to print, after the puzzle, every step from the blank grid to the 
 
     Step 3: Lena is stopped from minute 10 to 20. Not 3 km (report 2), nor 5 km (report 2).
 
-Each step draws one rider's next leg. Each wrong speed has a *reason*: the fewest reports that rule it out, given only the steps before. Reports *rule out* a drawing if no way of finishing it by the printed rules makes them all true. The next step is always one whose longest reason is shortest.
+Each step draws one rider's next leg. Each wrong speed has a *reason*: the fewest reports that rule it out, given only the steps before. Reports *rule out* a drawing if no way of finishing it by the printed rules makes them all true, [read fairly](#how-the-reports-are-read). The next step is always one whose longest reason is shortest.
 
 It also saves a third A4 page, **race-easy-7-steps.svg**, with the speeds, the steps and the numbered reports. The puzzle, the sheet and the key are the same as without it.
 
@@ -72,6 +72,27 @@ Riders can be in any order and any letter case. One who's left out has drawn not
 
 It exits with 2, and says why, if there's no `--seed`, if there's `--steps` or `--out`, or if a rider is repeated or unknown. So it does if a rider's distances are missing, don't begin with 0, outnumber the marked times, or aren't whole numbers from 0 to 99.
 
+## How the reports are read
+
+There are two readings.
+
+- The *loose* one is for making a puzzle, and for showing that only one graph fits. So a pupil who takes the words generously still finds no second graph.
+- The *fair* one is for deciding whether reports rule out a drawing or a speed. That's every reason, of one report or several, in verdicts, hints, the printed working and its page. So a wait that's drawn too long is blamed on the report about that wait.
+
+| Report | Read loosely | Read fairly |
+|-|-|-|
+| Waited from one time to another | The rider is stopped between those times, and may have stopped earlier or set off later. | The wait begins and ends at those times. |
+| Waited at a post for so long | The rider is stopped there for at least that long, at any time. | The wait is exactly that long, at any time. |
+| Rode side by side | The two are level throughout. They may be standing still, and may stay level afterward. | They're level and both moving throughout. Unless the race ended then, they aren't level at the next marked time. |
+| Caught up, before riding side by side | The rider was behind at the marked time before. | The same. |
+| Pedalled at one steady speed | The rider is moving, at one speed, between those times. The stretch may begin earlier or end later. | The same. |
+| Sped up | The leg after that time is faster than the one before. Setting off counts. | The same. |
+| Slowed down | The leg after that time is slower than the one before. Stopping counts. | The same. |
+| A distance or a gap | It's exactly that, at that time. | The same. |
+| Overtook | The rider is behind just before and ahead just after, at the time or the post that's given, or between the two times. | The same. |
+
+Whatever is true when read fairly is true when read loosely, and the answer fits both. So the same drawings are right under either.
+
 ## How sure it is
 
 **Checked for every puzzle, as it's made.** It's proved that nothing is saved until a puzzle has passed these checks, and that the checks can't pass a puzzle wrongly:
@@ -81,8 +102,6 @@ It exits with 2, and says why, if there's no `--seed`, if there's `--steps` or `
 - No other race fits the rules and the reports, even if the reports are read loosely.
 - A model of a pupil draws the whole answer from the reports.
 
-Read *loosely*, a wait, a steady stretch or a spell side by side may have ended later than is said. Setting off counts as speeding up, and stopping as slowing down.
-
 **Proved.**
 
 - A wait, a steady stretch or a spell side by side is reported whole. Setting off and stopping aren't called speeding up and slowing down, and riders who stop together aren't said to ride side by side.
@@ -90,9 +109,10 @@ Read *loosely*, a wait, a steady stretch or a spell side by side may have ended 
 - The minute that's worked out for an overtaking halfway between marks is exact, and there's none if it would be a fraction.
 - The model of a pupil never guesses: each leg that it draws is part of every race that fits.
 - Each step of the working draws a leg of the answer, and has a reason against every other speed. The steps begin at the blank grid and end at the answer.
-- Every reason is true: its reports rule out that drawing, or that speed given only the steps before.
+- Every report is true of the answer when it's read fairly too, so none can be held against a right drawing.
+- Every reason is true: read fairly, its reports rule out that drawing, or that speed given only the steps before.
 - `--check` calls a drawing right exactly when it's the answer or a beginning of it, and finished exactly when it's the whole answer. It saves nothing.
-- With the reports read loosely, no reason could be shorter, and a list of the reports that each rule out a drawing has all of those and no others. Read strictly, fewer reports may do. So if a pupil draws a 20-minute wait as 30 minutes, `--check` says that it's wrong, but may not quote the report about that wait.
+- With the reports read fairly, no reason could be shorter. "Each report below" lists every report that's enough alone, and no others, and "Together" is said only if there's none.
 
 **Where the proofs stop.** They're about the race and the reports as data, counted in legs, with the meanings in src/meaning.stet. These jobs are only tested: turning legs into minutes, writing the words, drawing the pictures, and reading the names and distances that are typed for `--check`. Nor is it proved that the maker and the searches finish. A pupil who gives the words other meanings may find a second graph, or none. So the printed rules say what overtaking, pedalling and catching up mean.
 
@@ -115,6 +135,6 @@ These are only tested too:
 - `--every` changes only the times and the name, in print, on each page and in a verdict. src/maker.stet and src/verdict.stet are never given it.
 - `--steps` leaves the puzzle, the sheet and the key as they are.
 - `--steps` and `--check` answer within two seconds. The slowest found in about 20,000 hard puzzles took about a quarter of a second, and test/slowest.sh runs some of those.
-- The exit codes, and the rest of the rules in NOTES.md.
+- The exit codes, the refusal of a linked folder and its advice, and the rest of the rules in NOTES.md.
 
 **Not checked.** No test draws a page in a real viewer, so none would notice if a viewer put in a typeface much wider than Arial. No real pupil has tried the levels.
