@@ -1,7 +1,7 @@
 # Notes
 
 ## Open questions about the spec
-- Is "exactly halfway between minute 15 and minute 30" the wording that the owner wants? The ticket for `--every` stretches every time, but with 15 an overtaking "at minute 15" would be at minute 22.5, and SPEC.md has only whole numbers (rule 4). Rounding would make the report false, and leaving out "halfway" could let a second graph fit. So that report names the marks on either side. With 10 or 20 it gives the minute.
+None.
 
 ## Rules that must always hold
 1. Exactly one graph fits the reports and the printed speeds, even if they're read loosely, and it's the one on the key. The printed rules say what overtaking, pedalling and catching up mean, so that those words leave no room for another.
@@ -12,7 +12,7 @@
 6. The key pins each report to the moment that it describes, and to no other moment's dot. It shows where each report that lasted begins and ends, on a black-and-white copy too, and no band hides a line, a dot or a pin. The pupil's grid is blank.
 7. A pupil can work the graph out from left to right, without guessing.
 8. A seed and a level always make the same puzzle, in later versions too, so that an old sheet gets a key that's right for it. They keep their riders' names, speeds, graph, and numbered reports with their meanings. The wording may change. `--steps` makes no difference to the puzzle, the sheet or the key. `--every` changes only the times and the puzzle's name: the lines and pins, and the grid's size and place, are the same. With `--every 10`, everything is as it is without the option.
-9. No word is cut off on any page, and every rule is inside its panel. Each page is one A4 page, and the key's grid lies exactly over the sheet's. Nothing overlaps on the page of steps.
+9. No word is cut off on any page, and every rule is inside its panel. Each page is one A4 page, with no other size on offer, and the key's grid lies exactly over the sheet's. Nothing overlaps on the page of steps.
 10. Every reason is true, and has the fewest reports: read fairly, the reports that it names really rule out that drawing, or that speed given only the steps before. "Each report below" lists every report that's enough alone. Read fairly, a wait is exactly as long as is said, and begins and ends at any times that are given. Two who rode side by side were both moving throughout, and unless the race ended then, they aren't level at the next marked time. The steps end at the key's graph.
 11. `--check` says "Right" exactly when the drawing is the key's graph or a beginning of it. Beyond quoting reports, it never gives an undrawn leg's speed. It saves nothing.
 12. `--steps` and `--check` each answer within two seconds.
