@@ -134,7 +134,7 @@ These are only tested too:
 - A hint's words don't give the speed, and following the hints takes a pupil through the printed steps to the key's graph.
 - `--every` changes only the times and the name, in print, on each page and in a verdict. src/maker.stet and src/verdict.stet are never given it.
 - `--steps` leaves the puzzle, the sheet and the key as they are.
-- `--steps` and `--check` answer within two seconds. The slowest found in about 20,000 hard puzzles took about a quarter of a second, and test/slowest.sh runs some of those.
+- `--steps` and `--check` answer within two seconds. Of about 7,000 hard puzzles and 43,000 drawings of them, none took half a second. The slowest drawing known takes about two thirds of a second, and test/slowest.sh runs it with other slow ones.
 - The exit codes, the refusal of a linked folder and its advice, and the rest of the rules in NOTES.md.
 
 **Not checked.** No test draws a page in a real viewer, so none would notice if a viewer put in a typeface much wider than Arial. No real pupil has tried the levels.

@@ -1,6 +1,6 @@
 #!/bin/sh
 # --steps and --check each answer within two seconds. These are among the slowest that were found in
-# about 20,000 hard puzzles. The limit is on processor time, so that a busy machine doesn't fail it.
+# thousands of hard puzzles. The limit is on processor time, so that a busy machine doesn't fail it.
 set -e
 ulimit -t 2
 
@@ -23,6 +23,7 @@ check 7207 "Sami 0 2" Together 3
 check 21285 "Ben 0 0" Together 3
 check 5690 "Kofi 0 4" Together 9
 check 2474 "Ben 0 2" Together 5
+check 314461 "Cleo 0 1 1" Together 5
 
 "$PROGRAM" --level hard --seed 22615 --check "" | grep -q '^Right so far'
 
