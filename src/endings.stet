@@ -180,8 +180,6 @@ fn search_by_meeting(
       if is_among(grouped, race) {
         partners.has(race[many]) == met_fairly(meeting, race[rider], race[other])
       }
-    } by {
-      prove is_whole(course, ride) and is_whole(course, race[few]) and is_whole(course, race[many])
     }
 
     if search(course, rest, narrowed(grouped, many, partners)) is some(race) { return race }
