@@ -1,5 +1,6 @@
 // These tests run the real main on a simulated machine.
 import server/scenarios { read_file, run_command, write_file }
+import ./command/known { known_output }
 import ./model
 import ./pupil { pencil_in }
 import ./puzzle { Puzzle }
@@ -10,7 +11,7 @@ import ./reader {
 import ./report { Report }
 import ./svg { Area, Picture, Shape, Xy }
 
-fn with_tool(scene: fn()) {
+pub fn with_tool(scene: fn()) {
   scenarios.run(main, autostart: false, files: [("taken", "a file")], scene)
 }
 
@@ -80,19 +81,6 @@ test "the key has a line for each rider and a pin for each report, and the sheet
     expect key_svg.count("class='needle'") == reports
     sheet_svg = saved("race-medium-7-sheet.svg")
     expect not sheet_svg.contains("<polyline") and not sheet_svg.contains("class='needle'")
-  })
-}
-
-// A teacher gets a lost key again from the number on a printed sheet, maybe years later. So if this
-// fails, mend the program and not the files. test/run.sh holds many more numbers to their puzzles.
-const known_puzzles = embed "known/"
-
-test "a number and a level make the puzzle that they always have" with scenarios {
-  with_tool(() => {
-    expect known_puzzles.size == 9
-    (file, printed) = known_puzzles[each(0..known_puzzles.size)]
-    (level, some(seed)) = file.trim_suffix(".txt").cut('-') else panic("it's named LEVEL-SEED.txt")
-    expect run_command("--level {level} --seed {seed}").stdout == printed.utf8_lossy()
   })
 }
 
@@ -408,123 +396,6 @@ test "the pages are right with four speeds, or a seed of 20 digits" with scenari
   with_tool(() => check_handout(make_handout(:hard, seed, minutes), :hard, seed, minutes))
 }
 
-const easy_7_with_steps = """
-  Puzzle 7 (easy)
-
-  Lena and Pia raced to see who could get furthest in 40 minutes. Draw each rider's line.
-
-  Everyone starts together at 0 km, and nobody goes backward.
-  Riders only change speed, stop or set off at the marked times, every 10 minutes.
-  To overtake is to go straight past. Catching up and riding alongside doesn't count.
-  A rider who is pedalling is moving, never stopped. To catch up is to come level from behind.
-  The reporter didn't see everything, but exactly one graph fits.
-  The only speeds are: stopped, 3 km in 10 minutes, 5 km in 10 minutes.
-
-   1. At minute 10, Lena was 2 km ahead of Pia.
-   2. Lena waited at the 5 km post for 20 minutes, letting some ducks cross.
-   3. Pia overtook Lena, going from behind at minute 20 to ahead at minute 30!
-   4. Pia sped up at minute 30.
-   5. At minute 40, Lena was trailing Pia by 3 km.
-
-  Working
-  Step 1: Lena rides 5 km from minute 0 to 10. Not stopped (report 1), nor 3 km (report 1).
-  Step 2: Pia rides 3 km from minute 0 to 10. Not stopped (report 1), nor 5 km (report 1).
-  Step 3: Lena is stopped from minute 10 to 20. Not 3 km (report 2), nor 5 km (report 2).
-  Step 4: Pia is stopped from minute 10 to 20. Not 3 km (report 3), nor 5 km (report 3).
-  Step 5: Lena is stopped from minute 20 to 30. Not 3 km (report 2), nor 5 km (report 2).
-  Step 6: Pia rides 3 km from minute 20 to 30. Not stopped (report 3), nor 5 km (report 4).
-  Step 7: Lena rides 3 km from minute 30 to 40. Not stopped (report 2), nor 5 km (report 5).
-  Step 8: Pia rides 5 km from minute 30 to 40. Not stopped (report 4), nor 3 km (report 4).
-
-  """
-
-const easy_30_with_steps = """
-  Puzzle 30 (easy)
-
-  Cleo and Mo raced to see who could get furthest in 40 minutes. Draw each rider's line.
-
-  Everyone starts together at 0 km, and nobody goes backward.
-  Riders only change speed, stop or set off at the marked times, every 10 minutes.
-  To overtake is to go straight past. Catching up and riding alongside doesn't count.
-  A rider who is pedalling is moving, never stopped. To catch up is to come level from behind.
-  The reporter didn't see everything, but exactly one graph fits.
-  The only speeds are: stopped, 2 km in 10 minutes, 6 km in 10 minutes.
-
-   1. Cleo waited from minute 10 to minute 30, mending a puncture.
-   2. After 20 minutes, Mo had covered 4 km.
-   3. At minute 20, Cleo was 2 km ahead of Mo.
-   4. With a ring of the bell, Mo overtook Cleo at minute 35!
-
-  Working
-  Step 1: Mo rides 2 km from minute 0 to 10. Not stopped (report 2), nor 6 km (report 2).
-  Step 2: Mo rides 2 km from minute 10 to 20. Not stopped (report 2), nor 6 km (report 2).
-  Step 3: Cleo rides 6 km from minute 0 to 10. Not stopped (report 1), nor 2 km (report 3).
-  Step 4: Cleo is stopped from minute 10 to 20. Not 2 km (report 1), nor 6 km (report 1).
-  Step 5: Cleo is stopped from minute 20 to 30. Not 2 km (report 1), nor 6 km (report 1).
-  Step 6: Mo is stopped from minute 20 to 30. Not 2 km (report 4), nor 6 km (report 4).
-  Step 7: Cleo rides 2 km from minute 30 to 40. Not stopped (report 1), nor 6 km (report 4).
-  Step 8: Mo rides 6 km from minute 30 to 40. Not stopped (report 4), nor 2 km (report 4).
-
-  """
-
-const hard_16_with_steps = """
-  Puzzle 16 (hard)
-
-  Finn, Gita and Mo raced to see who could get furthest in 60 minutes. Draw each rider's line.
-
-  Everyone starts together at 0 km, and nobody goes backward.
-  Riders only change speed, stop or set off at the marked times, every 10 minutes.
-  To overtake is to go straight past. Catching up and riding alongside doesn't count.
-  A rider who is pedalling is moving, never stopped. To catch up is to come level from behind.
-  The reporter didn't see everything, but exactly one graph fits.
-  The only speeds are: stopped, 1 km in 10 minutes, 2 km in 10 minutes, 6 km in 10 minutes.
-
-   1. Finn and Mo rode side by side from the start until minute 20.
-   2. Finn and Gita rode side by side from the start until minute 30.
-   3. After 20 minutes, Gita had covered 12 km.
-   4. From minute 20 to minute 40, Gita pedalled along at one steady speed.
-   5. Finn overtook Mo, going from behind at minute 30 to ahead at minute 40!
-   6. At minute 40, Mo ran out of puff and slowed down.
-   7. Finn waited from minute 40 to minute 50, queueing for an ice cream.
-   8. From minute 40 to minute 60, Mo pedalled along at one steady speed.
-   9. From minute 40 to minute 60, Gita pedalled along at one steady speed.
-  10. At minute 50, Gita was spotted at the 16 km post.
-  11. At minute 60, Mo was trailing Finn by 7 km.
-
-  Working
-  Step 1: Gita rides 6 km from minute 0 to 10. Not stopped (report 2), nor 1 km (report 3), nor 2 km (report 3).
-  Step 2: Finn rides 6 km from minute 0 to 10. Not stopped (report 1), nor 1 km (report 2), nor 2 km (report 2).
-  Step 3: Mo rides 6 km from minute 0 to 10. Not stopped (report 1), nor 1 km (report 1), nor 2 km (report 1).
-  Step 4: Gita rides 6 km from minute 10 to 20. Not stopped (report 2), nor 1 km (report 3), nor 2 km (report 3).
-  Step 5: Finn rides 6 km from minute 10 to 20. Not stopped (report 1), nor 1 km (report 2), nor 2 km (report 2).
-  Step 6: Mo rides 6 km from minute 10 to 20. Not stopped (report 1), nor 1 km (report 1), nor 2 km (report 1).
-  Step 7: Finn rides 1 km from minute 20 to 30. Not stopped (report 2), nor 2 km (reports 5, 6, 8), nor 6 km (report 5).
-  Step 8: Gita rides 1 km from minute 20 to 30. Not stopped (report 2), nor 2 km (report 2), nor 6 km (report 2).
-  Step 9: Gita rides 1 km from minute 30 to 40. Not stopped (report 4), nor 2 km (report 4), nor 6 km (report 4).
-  Step 10: Gita rides 2 km from minute 40 to 50. Not stopped (report 9), nor 1 km (report 10), nor 6 km (report 10).
-  Step 11: Gita rides 2 km from minute 50 to 60. Not stopped (report 9), nor 1 km (report 9), nor 6 km (report 9).
-  Step 12: Mo rides 2 km from minute 20 to 30. Not stopped (report 5), nor 1 km (report 1), nor 6 km (reports 5, 6).
-  Step 13: Finn rides 6 km from minute 30 to 40. Not stopped (report 5), nor 1 km (report 2), nor 2 km (reports 5, 6).
-  Step 14: Finn is stopped from minute 40 to 50. Not 1 km (report 7), nor 2 km (report 7), nor 6 km (report 7).
-  Step 15: Mo rides 2 km from minute 30 to 40. Not stopped (report 6), nor 1 km (reports 6, 8), nor 6 km (report 5).
-  Step 16: Mo rides 1 km from minute 40 to 50. Not stopped (report 8), nor 2 km (report 6), nor 6 km (report 6).
-  Step 17: Finn rides 6 km from minute 50 to 60. Not stopped (report 7), nor 1 km (report 11), nor 2 km (report 11).
-  Step 18: Mo rides 1 km from minute 50 to 60. Not stopped (report 8), nor 2 km (report 8), nor 6 km (report 8).
-
-  """
-
-test "--steps prints the working after the puzzle" with scenarios {
-  (arguments, printed) = each(
-    ("--level easy --seed 7", easy_7_with_steps),
-    ("--level easy --seed 30", easy_30_with_steps),
-    ("--level hard --seed 16", hard_16_with_steps),
-  )
-  with_tool(() => {
-    result = run_command("{arguments} --steps")
-    expect result.exit_code == 0 and result.stdout == printed
-  })
-}
-
 test "--steps makes no difference to the puzzle, the sheet or the key" (level: Level, seed: u64)
     with scenarios {
   with_tool(() => {
@@ -831,108 +702,10 @@ test "a pupil who follows the hints takes the printed steps to the key's graph" 
   })
 }
 
-const easy_7_every_15_with_steps = """
-  Puzzle 7 (easy, every 15 minutes)
-
-  Lena and Pia raced to see who could get furthest in 60 minutes. Draw each rider's line.
-
-  Everyone starts together at 0 km, and nobody goes backward.
-  Riders only change speed, stop or set off at the marked times, every 15 minutes.
-  To overtake is to go straight past. Catching up and riding alongside doesn't count.
-  A rider who is pedalling is moving, never stopped. To catch up is to come level from behind.
-  The reporter didn't see everything, but exactly one graph fits.
-  The only speeds are: stopped, 3 km in 15 minutes, 5 km in 15 minutes.
-
-   1. At minute 15, Lena was 2 km ahead of Pia.
-   2. Lena waited at the 5 km post for 30 minutes, letting some ducks cross.
-   3. Pia overtook Lena, going from behind at minute 30 to ahead at minute 45!
-   4. Pia sped up at minute 45.
-   5. At minute 60, Lena was trailing Pia by 3 km.
-
-  Working
-  Step 1: Lena rides 5 km from minute 0 to 15. Not stopped (report 1), nor 3 km (report 1).
-  Step 2: Pia rides 3 km from minute 0 to 15. Not stopped (report 1), nor 5 km (report 1).
-  Step 3: Lena is stopped from minute 15 to 30. Not 3 km (report 2), nor 5 km (report 2).
-  Step 4: Pia is stopped from minute 15 to 30. Not 3 km (report 3), nor 5 km (report 3).
-  Step 5: Lena is stopped from minute 30 to 45. Not 3 km (report 2), nor 5 km (report 2).
-  Step 6: Pia rides 3 km from minute 30 to 45. Not stopped (report 3), nor 5 km (report 4).
-  Step 7: Lena rides 3 km from minute 45 to 60. Not stopped (report 2), nor 5 km (report 5).
-  Step 8: Pia rides 5 km from minute 45 to 60. Not stopped (report 4), nor 3 km (report 4).
-
-  """
-
-const hard_12_every_20 = """
-  Puzzle 12 (hard, every 20 minutes)
-
-  Finn, Lena and Rosa raced to see who could get furthest in 120 minutes. Draw each rider's line.
-
-  Everyone starts together at 0 km, and nobody goes backward.
-  Riders only change speed, stop or set off at the marked times, every 20 minutes.
-  To overtake is to go straight past. Catching up and riding alongside doesn't count.
-  A rider who is pedalling is moving, never stopped. To catch up is to come level from behind.
-  The reporter didn't see everything, but exactly one graph fits.
-  The only speeds are: stopped, 1 km in 20 minutes, 2 km in 20 minutes, 6 km in 20 minutes.
-
-   1. Lena and Rosa rode side by side from the start until minute 20.
-   2. At minute 20, Rosa was 1 km ahead of Finn.
-   3. Rosa waited at the 2 km post for 40 minutes, looking for a lost shoe.
-   4. From minute 20 to minute 60, Finn pedalled along at one steady speed.
-   5. Lena sped up at minute 40.
-   6. At minute 40, Lena was spotted at the 4 km post.
-   7. After 80 minutes, Finn had covered 14 km.
-   8. Rosa overtook Lena right at the 10 km post!
-   9. Rosa sped up at minute 100.
-  10. At minute 100, Lena was trailing Finn by 10 km.
-  11. At minute 120, Rosa was trailing Finn by 6 km.
-  12. At minute 120, Lena was spotted at the 12 km post.
-
-  """
-
-const medium_3_every_15 = """
-  Puzzle 3 (medium, every 15 minutes)
-
-  Jun, Mo and Nia raced to see who could get furthest in 75 minutes. Draw each rider's line.
-
-  Everyone starts together at 0 km, and nobody goes backward.
-  Riders only change speed, stop or set off at the marked times, every 15 minutes.
-  To overtake is to go straight past. Catching up and riding alongside doesn't count.
-  A rider who is pedalling is moving, never stopped. To catch up is to come level from behind.
-  The reporter didn't see everything, but exactly one graph fits.
-  The only speeds are: stopped, 1 km in 15 minutes, 5 km in 15 minutes.
-
-   1. Jun and Nia rode side by side from the start until minute 30.
-   2. From minute 0 to minute 30, Jun pedalled along at one steady speed.
-   3. Mo slowed down at minute 15.
-   4. At minute 30, Nia found fresh legs and sped up.
-   5. Jun waited at the 2 km post for 15 minutes, queueing for an ice cream.
-   6. From minute 30 to minute 60, Nia pedalled along at one steady speed.
-   7. With a ring of the bell, Nia overtook Mo at minute 45!
-   8. Jun caught up with Mo at minute 60, and they rode side by side until minute 75.
-   9. At minute 75, Jun was trailing Nia by 5 km.
-  10. At minute 75, Nia was spotted at the 13 km post.
-
-  """
-
-test "--every tells the same race on a slower clock" with scenarios {
-  (arguments, printed, file) = each(
-    (
-      "--level easy --seed 7 --every 15 --steps",
-      easy_7_every_15_with_steps,
-      "race-easy-7-every-15-steps.svg",
-    ),
-    ("--level hard --seed 12 --every 20", hard_12_every_20, "race-hard-12-every-20-key.svg"),
-    ("--level medium --seed 3 --every 15", medium_3_every_15, "race-medium-3-every-15-sheet.svg"),
-  )
-  with_tool(() => {
-    result = run_command(arguments)
-    expect result.exit_code == 0 and result.stdout == printed and result.stderr.contains(file)
-  })
-}
-
 test "--every 10 is the same as leaving it out" with scenarios {
   with_tool(() => {
     result = run_command("--level easy --seed 7 --every 10")
-    expect result.exit_code == 0 and result.stdout == easy_7_with_steps.cut_text("\nWorking").0
+    expect result.exit_code == 0 and result.stdout == known_output("easy-7")
     expect result.stderr == "Saved race-easy-7-sheet.svg and race-easy-7-key.svg\n"
 
     expect run_command("--level easy --seed 7 --steps --every 10 --out ten")
