@@ -2,14 +2,10 @@
 import server/scenarios { read_file, run_command, write_file }
 import ./command/known { known_output }
 import ./model
-import ./pupil { pencil_in }
-import ./puzzle { Puzzle }
-import ./reader {
-  Place, axes_of, bands_on, check_band_ends, pins_on, read_sheet, rides_on, row_of, sentences_on,
-  slopes_on, steps_on,
-}
+import ./page_checks { Handout, check_handout, numbered_lines }
+import ./reader { axes_of, read_sheet, rides_on, sentences_on, steps_on }
 import ./report { Report }
-import ./svg { Area, Picture, Shape, Xy }
+import ./svg { Picture, Xy }
 
 pub fn with_tool(scene: fn()) {
   scenarios.run(main, autostart: false, files: [("taken", "a file")], scene)
@@ -86,10 +82,6 @@ test "the key has a line for each rider and a pin for each report, and the sheet
 
 const readme: [u8] = embed "../README.md"
 
-fn numbered_lines(text: Str) -> List<Str> {
-  text.lines().map(line => line.trim()).filter(line => line.cut('.').0.to_int() is not none)
-}
-
 test "README.md's command prints README.md's puzzle" with scenarios {
   with_tool(() => {
     text = readme.utf8_lossy()
@@ -98,9 +90,6 @@ test "README.md's command prints README.md's puzzle" with scenarios {
     expect numbered_lines(run_command(arguments[0]).stdout) == numbered_lines(text)
   })
 }
-
-// All that a teacher gets from one run.
-data Handout { printed: Text, sheet: Picture, key: Picture }
 
 // How a puzzle is asked for, what it's called, and how its file names begin.
 data Naming { options: Text, name: Text, stem: Text }
@@ -130,6 +119,13 @@ fn make_handout(level: Level, seed: u64, minutes: Int = 10) -> Handout {
   }
 }
 
+// Makes the puzzle, checks its sheet and its key, and returns them.
+fn checked_handout(level: Level, seed: u64, minutes: Int = 10) -> Handout {
+  handout = make_handout(level, seed, minutes)
+  check_handout(handout, level, naming(level, seed, minutes).name, minutes)
+  handout
+}
+
 test "both pages have the same grid, and by its numbers the key's lines are the answer"
     with scenarios {
   level = each(Level.all)
@@ -142,193 +138,13 @@ test "both pages have the same grid, and by its numbers the key's lines are the 
   })
 }
 
-// The words on the sheet lead to the lines on the key, and to no others.
-fn check_solution(handout: Handout, level: Level) {
-  told = read_sheet(handout.sheet)
-  rides = rides_on(handout.key)
-  expect told.reports.all(said => model.is_true(said, rides))
-  expect Puzzle.of(told.course, told.reports)?.answer == rides
-  expect pencil_in(told.course, told.reports, level.foresight) == rides
-}
-
-// The sheet, the key and the printed text are about the same puzzle, with the same numbering.
-fn check_agreement(handout: Handout, name: Str) {
-  sentences = sentences_on(handout.sheet)
-  expect sentences_on(handout.key) == sentences
-  expect numbered_lines(handout.printed).join("\n")
-    == List.filled_by(sentences.size, index => "{index + 1}. {sentences[index]}").join("\n")
-  expect axes_of(handout.sheet) == axes_of(handout.key)
-  for page in [handout.sheet, handout.key] { _ = page.saying(name) }
-}
-
-fn check_sheet(sheet: Picture, minutes: Int) {
-  course = read_sheet(sheet).course
-  axes = axes_of(sheet)
-  expect axes.leg == minutes and axes.minutes == minutes * course.legs
-  expect slopes_on(sheet) == course.speeds.map(speed => Int(speed))
-
-  // Nothing but its own lines is on the grid, or reaches across it.
-  for shape in sheet.shapes {
-    if shape.tag == "line" and ["major", "minor"].any(class => shape.is_a(class)) { continue }
-    expect shape.points.all(point => point.x <= axes.origin.x)
-      or shape.points.all(point => point.x > axes.corner.x)
-      or shape.points.all(point => point.y >= axes.origin.y)
-      or shape.points.all(point => point.y < axes.corner.y)
-  }
-}
-
-// Each line is named at its end and in the table, and the table and the result agree with it.
-fn check_names(key: Picture, names: [Text], minutes: Int) {
-  rides = rides_on(key)
-  end = rides[0].size - 1
-  header = row_of(key, "Minute")
-  expect header.map(cell => cell.1) == List.filled_by(end + 1, mark => "{minutes * mark}")
-  lines = key.all("polyline", "ride")
-  for rider, ride in rides {
-    name = names[rider]
-    expect row_of(key, name) == List.filled_by(end + 1, mark => (header[mark].0, "{ride[mark]} km"))
-    [sample] = key.all("line", "ride").filter(line => line.group == lines[rider].group)
-      else panic("each kind of line has one sample")
-    expect (sample.at().y - key.saying(name).middle().y).abs() < 2.0
-
-    // A name may have been pushed down by one line of text, to make room.
-    label = key.saying("{name}, {ride[end]} km")
-    expect label.group == lines[rider].group
-    expect label.middle().apart(lines[rider].points[end]) < 25.0
-    if rides.count(other => other[end] >= ride[end]) == 1 {
-      _ = key.saying("{name} won, covering {ride[end]} km in {minutes * end} minutes.")
-    }
-  }
-}
-
-// Returns the class of the mark that a report should have, and the places that it should be on.
-fn mark_for(said: Report, rides: [List<Int>]) -> (Str, List<Place>) {
-  ticks = model.ticks_described(said, rides)
-  riders: List<Size> = match said {
-    :pair(rider, other, :led(_, _)) => [other, rider]
-    :solo(rider, _) | :pair(rider, _, _) => List.filled(ticks.size, rider)
-  }
-
-  places = List.filled_by(ticks.size, index => {
-    Place { tick: ticks[index], position: model.position(rides[riders[index]], ticks[index]) }
-  })
-
-  (if ticks.size == 1 { "dot" } else if ticks[0] == ticks[1] { "bracket" } else { "band" }, places)
-}
-
-// The pin with each report's number points to a mark of its own, on the part of the graph that the
-// report's words describe.
-fn check_pins(key: Picture, reports: [Report]) {
-  axes = axes_of(key)
-  rides = rides_on(key)
-  pins = pins_on(key)
-  expect pins.map(pin => pin.number) == List.filled_by(reports.size, index => index + 1)
-  var marks = key.all("circle", "dot") + bands_on(key) + key.all("polyline", "bracket")
-  for index, pin in pins {
-    (class, places) = mark_for(reports[index], rides)
-    found = marks.find_where(mark => {
-      ends = if mark.is_a("bracket") { [mark.at(), mark.points[3]] } else { copy mark.points }
-      mark.is_a(class) and ends.map(point => axes.place(point)) == places and mark.touches(pin.tip)
-    }) else panic("pin {pin.number} isn't on a {class} at {places}")
-
-    own = marks.remove(found)
-    expect pin.is_clearly_on(own, key)
-
-    // A head is 9 pixels from its middle to its edge.
-    expect pins[..index].all(other => pin.head.apart(other.head) >= 18.0)
-    expect pins.all(other => pin.head.apart(other.tip) > 9.0)
-  }
-
-  expect marks.is_empty()
-}
-
-// All that the other checks have read is on the paper, shows there, and isn't painted over.
-fn check_ink(page: Picture) {
-  expect page.has_every_word_on_paper()
-  for index, shape in page.shapes {
-    expect shape.points.all(at => 0.0 < at.x < page.corner.x and 0.0 < at.y < page.corner.y)
-    match shape.tag {
-      "line" | "polyline" => {
-        expect shape.darkness("stroke") > 30.0 and shape.number("stroke-width", 1.0) > 0.5
-        expect shape.tag == "line" or shape.style.get("fill") == "none"
-      }
-      "text" => {
-        expect shape.darkness("fill") > 128.0 and shape.type_size() >= 10.0
-        expect page.shapes[..index].all(other => {
-          other.tag != "text" or other.at().apart(shape.at()) >= 10.0
-        })
-
-        if shape.is_a("km") { expect shape.style.get("text-anchor") == "end" }
-        if shape.is_a("minute") { expect shape.style.get("text-anchor") == "middle" }
-      }
-      "polygon" => {
-        // A band's colour is pale, and is under every rim.
-        is_rim = shape.style.get("fill") == "none"
-        expect is_rim or 30.0 < shape.darkness("fill") < 128.0
-        expect is_rim or not page.shapes[..index].any(under => under.is_a("rim"))
-      }
-      "circle" => expect shape.darkness("stroke") > 128.0 and shape.darkness("fill") < 128.0
-      else => {
-        // The paper comes first, and only the title comes before the panel that's under it.
-        expect shape.darkness("fill") < 30.0
-        expect page.shapes[..index].all(under => under.tag == "rect" or under.is_a("title"))
-      }
-    }
-
-    if ["band", "rim", "cap"].any(class => shape.is_a(class)) {
-      on_top = ["ride", "dot", "bracket", "needle", "badge"]
-      expect not page.shapes[..index].any(under => on_top.any(class => under.is_a(class)))
-    }
-  }
-
-  // Each rider's line differs from the others in colour, and in a black-and-white copy too.
-  lines = page.all("polyline", "ride")
-  for property in ["stroke", "stroke-dasharray"] {
-    expect Set.of(lines.map(line => "{line.style.get(property) else ""}")).size == lines.size
-  }
-}
-
-// These words are inside the panel and clear of each other, and no other words reach into it.
-fn check_panel(page: Picture, belongs: fn(Shape) -> Bool) {
-  [rect] = page.all("rect", "panel") else panic("a page has one panel")
-  panel = Area { from: rect.points[0], to: rect.points[1] }
-  inside = page.texts().filter(text => belongs(text)).map(text => text.word_area())
-  for index, area in inside {
-    expect panel.holds(area) and not inside[..index].any(other => other.overlaps(area))
-  }
-
-  expect page.texts().count(text => panel.overlaps(text.word_area())) == inside.size
-}
-
-// The sheet's panel has the rules, and the key's has the table.
-fn check_panels(handout: Handout, names: [Text]) {
-  rules = handout.printed.split_text("\n\n").list()[2].lines()
-  expect rules.all(rule => handout.sheet.saying(rule).type_size() >= 13.0)
-  check_panel(handout.sheet, text => rules.has(text.words))
-
-  rows = names.map(name => handout.key.saying(name).at().y) + [handout.key.saying("Minute").at().y]
-  check_panel(handout.key, text => rows.has(text.at().y))
-}
-
-fn check_handout(handout: Handout, level: Level, seed: u64, minutes: Int = 10) {
-  check_solution(handout, level)
-  check_agreement(handout, naming(level, seed, minutes).name)
-  check_sheet(handout.sheet, minutes)
-  told = read_sheet(handout.sheet)
-  check_names(handout.key, told.names, minutes)
-  check_pins(handout.key, told.reports)
-  check_band_ends(handout.key)
-  check_panels(handout, told.names)
-  for page in [handout.sheet, handout.key] { check_ink(page) }
-}
-
 test "any puzzle's pages are right, as a person reads them" (
   level: Level,
   seed: u64,
   timing: Timing,
 ) with scenarios {
   minutes = timing.leg_minutes
-  with_tool(() => check_handout(make_handout(level, seed, minutes), level, seed, minutes))
+  with_tool(() => { _ = checked_handout(level, seed, minutes) })
 }
 
 // This has no `else`, so a new kind of report can't be added without a thought for the test below.
@@ -354,8 +170,7 @@ test "the pages are right for every kind of report, a tie for second place and a
   minutes = each(10, 15, 20)
   with_tool(
     () => for (level, seed) in chosen {
-      handout = make_handout(level, seed, minutes)
-      check_handout(handout, level, seed, minutes)
+      handout = checked_handout(level, seed, minutes)
       reports = read_sheet(handout.sheet).reports
       for said in reports { kinds.add(kind_of(said)) }
       most_reports = max(most_reports, reports.size)
@@ -387,13 +202,13 @@ test "the pages are right where one report's mark is close to another's" with sc
     (:hard, 152),     // Four bands end at one place.
   ]
   (level, seed) = crowded[each(0..crowded.size)]
-  with_tool(() => check_handout(make_handout(level, seed), level, seed))
+  with_tool(() => { _ = checked_handout(level, seed) })
 }
 
 test "the pages are right with four speeds, or a seed of 20 digits" with scenarios {
   seed: u64 = each(12, 18446744073709551615)
   minutes = each(10, 15, 20)
-  with_tool(() => check_handout(make_handout(:hard, seed, minutes), :hard, seed, minutes))
+  with_tool(() => { _ = checked_handout(:hard, seed, minutes) })
 }
 
 test "--steps makes no difference to the puzzle, the sheet or the key" (level: Level, seed: u64)
@@ -842,7 +657,7 @@ test "an overtaking that would be at a fraction of a minute is told without one"
       " 3. Finn overtook Omar exactly halfway between minute 15 and minute 30!\n"
     )
     check_stretch(:easy, 10)
-    check_handout(make_handout(:easy, 10, 15), :easy, 10, 15)
+    _ = checked_handout(:easy, 10, 15)
   })
 }
 
