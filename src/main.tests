@@ -1,5 +1,5 @@
 // These tests run the real main on a simulated machine.
-import server/scenarios { read_file, run_command, write_file }
+import server/scenarios { read_file, run_command }
 import ./command/known { known_output }
 import ./model
 import ./page_checks { Handout, check_handout, numbered_lines }
@@ -7,11 +7,11 @@ import ./reader { axes_of, read_sheet, rides_on, sentences_on, steps_on }
 import ./report { Report }
 import ./svg { Picture, Xy }
 
-pub fn with_tool(scene: fn()) {
-  scenarios.run(main, autostart: false, files: [("taken", "a file")], scene)
+pub fn with_tool(files: [(Str, [u8])] = [], scene: fn()) {
+  scenarios.run(main, autostart: false, files: files, scene)
 }
 
-fn saved(path: Str) -> Text { read_file(path) else panic("{path} wasn't saved") }
+pub fn saved(path: Str) -> Text { read_file(path) else panic("{path} wasn't saved") }
 
 test "the sheet has every line of the printed puzzle" with scenarios {
   with_tool(() => {
@@ -21,50 +21,6 @@ test "the sheet has every line of the printed puzzle" with scenarios {
     for line in result.stdout.lines() {
       expect svg.contains(line.trim_chars(ascii_set(" 0123456789.")))
     }
-  })
-}
-
-test "a random puzzle can be made again from its number" with scenarios {
-  with_tool(() => {
-    first = run_command("")
-    seed = first.stdout.words().get(1) else panic("it has a heading")
-    expect run_command("--seed {seed} --out again").stdout == first.stdout
-    for name in ["race-medium-{seed}-sheet.svg", "race-medium-{seed}-key.svg"] {
-      expect saved("again/{name}") == saved(name)
-    }
-  })
-}
-
-test "a wrong option exits with 2, and a failed save with 1" with scenarios {
-  with_tool(() => {
-    expect run_command(each("--level fiendish", "--seed=-1", "--seed 1.5", "extra")).exit_code == 2
-    failed = run_command("--level easy --out taken")
-    expect failed.exit_code == 1 and failed.stdout == "" and failed.stderr.contains("taken")
-  })
-}
-
-test "without a seed, the puzzles differ" with scenarios {
-  with_tool(() => {
-    expect Set.of(List.filled_by(3, _ => run_command("--level easy").stdout)).size == 3
-  })
-}
-
-test "making a puzzle again replaces its two files" with scenarios {
-  with_tool(() => {
-    names = ["race-easy-7-sheet.svg", "race-easy-7-key.svg"]
-    expect run_command("--level easy --seed 7").exit_code == 0
-    first = names.map(name => saved(name))
-    for name in names { write_file(name, "scribbles\n".repeat(5000)) }
-    expect run_command("--level easy --seed 7").exit_code == 0
-    expect names.map(name => saved(name)) == first
-  })
-}
-
-test "if either page can't be saved, it says which and prints no puzzle" with scenarios {
-  blocked = each("race-easy-7-sheet.svg", "race-easy-7-key.svg")
-  scenarios.run(main, autostart: false, files: [("{blocked}/inside", "")], () => {
-    failed = run_command("--level easy --seed 7")
-    expect failed.exit_code == 1 and failed.stdout == "" and failed.stderr.contains(blocked)
   })
 }
 
@@ -221,57 +177,6 @@ test "--steps makes no difference to the puzzle, the sheet or the key" (level: L
       name = "race-{level.name}-{seed}-{page}.svg"
       expect saved("worked/{name}") == saved("plain/{name}")
     }
-  })
-}
-
-test "only --steps saves a page of steps, which it names and replaces" with scenarios {
-  with_tool(() => {
-    plain = run_command("--level easy --seed 7 --out class")
-    expect plain.stderr == "Saved race-easy-7-sheet.svg and race-easy-7-key.svg\n"
-    expect read_file("class/race-easy-7-steps.svg") is none
-
-    write_file("class/race-easy-7-steps.svg", "scribbles")
-    worked = run_command("--level easy --seed 7 --out class --steps")
-    expect worked.stderr
-      == "Saved race-easy-7-sheet.svg, race-easy-7-key.svg and race-easy-7-steps.svg\n"
-    expect saved("class/race-easy-7-steps.svg").starts_with("<svg ")
-  })
-}
-
-test "if the page of steps can't be saved, it says so and prints no puzzle" with scenarios {
-  scenarios.run(main, autostart: false, files: [("race-easy-7-steps.svg/inside", "")], () => {
-    failed = run_command("--level easy --seed 7 --steps")
-    expect failed.exit_code == 1
-      and failed.stdout == ""
-      and failed.stderr.contains("race-easy-7-steps.svg")
-  })
-}
-
-const link_advice = "If the folder is reached through a link, give --out the real folder."
-
-test "whichever save is denied, it says which, and ends with the advice about links"
-    with scenarios {
-  (options, denied) = each(
-    ("--out class", "class"),
-    ("--out class", "class/race-easy-7-sheet.svg"),
-    ("--out class", "class/race-easy-7-key.svg"),
-    ("--out class --steps", "class/race-easy-7-steps.svg"),
-    ("--every 15", "race-easy-7-every-15-key.svg"),
-  )
-  with_tool(() => {
-    scenarios.main_host().edit_disk(disk => { disk.denied = [denied] })
-    failed = run_command("--level easy --seed 7 {options}")
-    expect failed.exit_code == 1 and failed.stdout == ""
-    expect failed.stderr.ends_with("{denied}\": access is denied\n{link_advice}\n")
-  })
-}
-
-test "a save that fails for another reason gets no advice about links" with scenarios {
-  with_tool(() => {
-    scenarios.main_host().edit_disk(disk => { disk.free_bytes = 0 })
-    failed = run_command("--level easy --seed 7 --out {each("taken", "class")}")
-    expect failed.exit_code == 1 and failed.stderr.lines().size == 1
-    expect not failed.stderr.contains(link_advice)
   })
 }
 
@@ -455,32 +360,6 @@ test "--check gives a first hint for a blank grid" with scenarios {
   })
 }
 
-test "--check exits with 2 and no verdict if it's misused, and says why" with scenarios {
-  (arguments, complaint) = each(
-    ("--check ''", "--seed"),
-    ("--seed 7 --check '' --steps", "--steps"),
-    ("--seed 7 --check '' --out class", "--out"),
-    ("--seed 7 --check 'Lena 0 5, Omar 0 3'", "Lena and Pia"),
-    ("--seed 7 --check 'Lena 0 5, lena 0 5'", "twice"),
-    ("--seed 7 --check 'Lena 0 9, Pia'", "missing"),
-    ("--seed 7 --check 'Lena 5 5'", "begin with 0"),
-    ("--seed 7 --check 'Lena 0 5 5 5 8 8'", "5 marked times"),
-    ("--seed 7 --check 'Lena 0 100'", "0 to 99"),
-  )
-  with_tool(() => {
-    result = run_command("--level easy {arguments}")
-    expect result.exit_code == 2 and result.stdout == "" and result.stderr.contains(complaint)
-  })
-}
-
-test "--help describes --steps and --check" with scenarios {
-  with_tool(() => {
-    help = run_command("--help").stdout
-    expect help.contains("--steps") and help.contains("--check DRAWING")
-    expect help.contains("the working") and help.contains("Lena 0 5 5, Pia 0 3")
-  })
-}
-
 // This goes by the words on the pages and the screen, as a pupil and a teacher would.
 test "a pupil who follows the hints takes the printed steps to the key's graph" (
   level: Level,
@@ -531,27 +410,6 @@ test "--every 10 is the same as leaving it out" with scenarios {
   })
 }
 
-test "the pages for 15 and 20 minutes have names of their own, and replace no others"
-    with scenarios {
-  with_tool(() => {
-    pages = ["sheet", "key", "steps"]
-    for page in pages { write_file("race-easy-7-{page}.svg", "kept") }
-    for minutes in [15, 20] {
-      stem = "race-easy-7-every-{minutes}"
-      expect run_command("--level easy --seed 7 --every {minutes} --steps").stderr
-        == "Saved {stem}-sheet.svg, {stem}-key.svg and {stem}-steps.svg\n"
-    }
-
-    for page in pages {
-      expect saved("race-easy-7-{page}.svg") == "kept"
-      for minutes in [15, 20] {
-        name = "Puzzle 7 (easy, every {minutes} minutes)"
-        expect saved("race-easy-7-every-{minutes}-{page}.svg").count(name) == 2  // title and label
-      }
-    }
-  })
-}
-
 test "--check goes by the marked times that --every gives" with scenarios {
   with_tool(() => {
     odd = run_command("--level easy --seed 7 --every 20 --check 'Pia 0 3 2 5, Lena 0 5 9 9 20'")
@@ -576,37 +434,6 @@ test "--check goes by the marked times that --every gives" with scenarios {
     long = run_command("--level easy --seed 7 --every 20 --check 'Lena 0 5 5 5 8 8'")
     expect long.exit_code == 2 and long.stdout == ""
     expect long.stderr.contains("5 marked times, from minute 0 to 80.")
-  })
-}
-
-test "any other --every exits with 2, names the choices and saves nothing" with scenarios {
-  value = each(
-    "12",
-    "0",
-    "5",
-    "30",
-    "-15",
-    "015",
-    "15.0",
-    "15m",
-    "ten",
-    "every_15",
-    "every-15",
-    "''",
-    "18446744073709551631",
-  )
-  with_tool(() => {
-    result = run_command("--level easy --seed 7 --every {value} --out class")
-    expect result.exit_code == 2 and result.stdout == "" and result.stderr.contains("10, 15, 20")
-    expect read_file("class/race-easy-7-sheet.svg") is none
-  })
-}
-
-test "--help describes --every" with scenarios {
-  with_tool(() => {
-    help = run_command("--help").stdout
-    expect help.contains("--every N") and help.contains("from one marked time to the next")
-    expect help.contains("10, 15, 20") and help.contains("10 by default")
   })
 }
 
