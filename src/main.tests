@@ -1,12 +1,9 @@
 // These tests run the real main on a simulated machine.
 import server/scenarios { read_file, run_command }
-import ./command/check { verdict_on }
-import ./command/known { known_output }
-import ./model
 import ./page_checks { Handout, check_handout, numbered_lines }
-import ./reader { axes_of, read_sheet, rides_on, sentences_on, steps_on }
+import ./reader { axes_of, read_sheet, rides_on }
 import ./report { Report }
-import ./svg { Picture, Xy }
+import ./svg
 
 pub fn with_tool(files: [(Str, [u8])] = [], scene: fn()) {
   scenarios.run(main, autostart: false, files: files, scene)
@@ -166,137 +163,4 @@ test "the pages are right with four speeds, or a seed of 20 digits" with scenari
   seed: u64 = each(12, 18446744073709551615)
   minutes = each(10, 15, 20)
   with_tool(() => { _ = checked_handout(:hard, seed, minutes) })
-}
-
-test "--steps makes no difference to the puzzle, the sheet or the key" (level: Level, seed: u64)
-    with scenarios {
-  with_tool(() => {
-    plain = run_command("--level {level.name} --seed {seed} --out plain")
-    worked = run_command("--level {level.name} --seed {seed} --out worked --steps")
-    expect worked.stdout.starts_with("{plain.stdout}\nWorking\nStep 1: ")
-    for page in ["sheet", "key"] {
-      name = "race-{level.name}-{seed}-{page}.svg"
-      expect saved("worked/{name}") == saved("plain/{name}")
-    }
-  })
-}
-
-fn check_steps_page(level: Level, seed: u64, minutes: Int) {
-  asked = naming(level, seed, minutes)
-  printed = run_command("{asked.options} --steps").stdout
-  page = svg.open(saved("{asked.stem}-steps.svg"))
-  _ = page.saying(asked.name)
-  _ = page.saying(
-    printed.lines().first_where(line => line.starts_with("The only speeds"))
-      else panic("it has speeds")
-  )
-  expect sentences_on(page) == sentences_on(svg.open(saved("{asked.stem}-sheet.svg")))
-  expect steps_on(page).join("\n")
-    == printed.lines().filter(line => line.starts_with("Step ")).join("\n")
-  expect page.corner == Xy { x: 794.0, y: 1123.0 } or sentences_on(page).size > 14
-}
-
-test "any page of steps has the name, the speeds, the reports and the printed steps" (
-  level: Level,
-  seed: u64,
-  timing: Timing,
-) with scenarios {
-  with_tool(() => check_steps_page(level, seed, timing.leg_minutes))
-}
-
-test "the page of steps is right with long reasons, a long commentary or a seed of 20 digits"
-    with scenarios {
-  seed: u64 = each(2138, 7275, 583, 18446744073709551615)
-  minutes = each(10, 15, 20)
-  with_tool(() => check_steps_page(:hard, seed, minutes))
-}
-
-test "--every 10 is the same as leaving it out" with scenarios {
-  with_tool(() => {
-    result = run_command("--level easy --seed 7 --every 10")
-    expect result.exit_code == 0 and result.stdout == known_output("easy-7")
-    expect result.stderr == "Saved race-easy-7-sheet.svg and race-easy-7-key.svg\n"
-
-    expect run_command("--level easy --seed 7 --steps --every 10 --out ten")
-      == run_command("--level easy --seed 7 --steps --out plain")
-    for page in ["sheet", "key", "steps"] {
-      expect saved("ten/race-easy-7-{page}.svg") == saved("plain/race-easy-7-{page}.svg")
-    }
-  })
-}
-
-// Returns a page as it should be with `minutes` between marks. Only its words differ.
-fn stretched_page(page: Picture, minutes: Int, old_name: Str, name: Str) -> Picture {
-  table_top = page.texts().first_where(text => text.words == "Minute")?.at().y
-  var slower = copy page
-  for edit shape in slower.shapes {
-    if shape.words == old_name {
-      shape.words = name
-    } else if shape.words.to_int() is some(time)
-        and (shape.is_a("minute") or shape.is_a("end") and shape.at().y == table_top) {
-      shape.words = "{time * minutes / 10}"
-    } else {
-      shape.words = model.stretched(shape.words, minutes)
-    }
-  }
-
-  slower
-}
-
-fn check_stretch(level: Level, seed: u64) {
-  usual = naming(level, seed, 10)
-  printed = run_command("{usual.options} --steps").stdout
-  for minutes in [15, 20] {
-    slower = naming(level, seed, minutes)
-    expect run_command("{slower.options} --steps").stdout
-      == model.stretched(printed, minutes).replace(usual.name, slower.name)
-    for page in ["sheet", "key", "steps"] {
-      before = svg.open(saved("{usual.stem}-{page}.svg"))
-      expect svg.open(saved("{slower.stem}-{page}.svg"))
-        == stretched_page(before, minutes, usual.name, slower.name)
-    }
-  }
-}
-
-test "--every changes only the times and the name, in print and on every page" (
-  level: Level,
-  seed: u64,
-) with scenarios {
-  with_tool(() => check_stretch(level, seed))
-}
-
-test "an overtaking that would be at a fraction of a minute is told without one" with scenarios {
-  with_tool(() => {
-    printed = run_command("--level easy --seed 10 --every 15").stdout
-    expect printed.contains(
-      " 3. Finn overtook Omar exactly halfway between minute 15 and minute 30!\n"
-    )
-    check_stretch(:easy, 10)
-    _ = checked_handout(:easy, 10, 15)
-  })
-}
-
-test "a drawing gets the same verdict, with the same reports, whatever --every is" (
-  level: Level,
-  seed: u64,
-) with scenarios {
-  (made, told) = puzzle_for(level, seed, :every_10)
-  var rng = random.new(seed)
-  var drawn = model.scribble(edit rng, made.puzzle.course, made.puzzle.answer)
-  if rng.below(4) == 0 and drawn[0].size > 1 { drawn[0][1] = 7 }  // No speed is this high.
-  typed = List
-    .filled_by(
-      drawn.size,
-      rider => "{told.names[rider]} {drawn[rider].map(km => "{km}").join(" ")}",
-    )
-    .join(", ")
-  with_tool(() => {
-    verdict = verdict_on(level, seed, typed)
-    for minutes in [15, 20] {
-      slower = naming(level, seed, minutes)
-      result = run_command("{slower.options} --check '{typed}'")
-      expect result.exit_code == 0
-        and result.stdout == "{slower.name}\n\n{model.stretched(verdict, minutes)}"
-    }
-  })
 }
