@@ -42,6 +42,12 @@ fn check_agreement(handout: Handout, name: Str) {
     == List.filled_by(sentences.size, index => "{index + 1}. {sentences[index]}").join("\n")
   expect axes_of(handout.sheet) == axes_of(handout.key)
   for page in [handout.sheet, handout.key] { _ = page.saying(name) }
+
+  // Apart from the reports, each printed line is a line of the sheet.
+  expect handout.printed.starts_with("{name}\n")
+  for line in handout.printed.lines() {
+    if not line.is_empty() and numbered_lines(line).is_empty() { _ = handout.sheet.saying(line) }
+  }
 }
 
 pub fn numbered_lines(text: Str) -> List<Str> {
@@ -53,6 +59,8 @@ fn check_sheet(sheet: Picture, minutes: Int) {
   axes = axes_of(sheet)
   expect axes.leg == minutes and axes.minutes == minutes * course.legs
   expect slopes_on(sheet) == course.speeds.map(speed => Int(speed))
+
+  expect not sheet.shapes.any(shape => shape.tag == "polyline" or shape.is_a("needle"))
 
   // Nothing but its own lines is on the grid, or reaches across it.
   for shape in sheet.shapes {

@@ -1,44 +1,20 @@
 // The sheet and the key, as a person reads them. page_checks.tests says what's checked on each.
 import random
-import server/scenarios { run_command }
-import ../main { checked_handout, make_handout, saved, with_tool }
+import server/scenarios
+import ../main { checked_handout, with_tool }
 import ../maker { Level }
-import ../reader { axes_of, read_sheet, rides_on }
+import ../reader { read_sheet, rides_on }
 import ../report { Report }
 import ../timing { Timing }
 
-test "the sheet has every line of the printed puzzle" with scenarios {
-  with_tool(() => {
-    result = run_command("--level easy --seed 7 --out class/monday")
-    expect result.exit_code == 0 and result.stdout.starts_with("Puzzle 7 (easy)\n")
-    svg = saved("class/monday/race-easy-7-sheet.svg").replace("&#39;", "'")
-    for line in result.stdout.lines() {
-      expect svg.contains(line.trim_chars(ascii_set(" 0123456789.")))
-    }
-  })
-}
-
-test "the key has a line for each rider and a pin for each report, and the sheet has neither"
-    with scenarios {
-  with_tool(() => {
-    reports = run_command("--seed 7").stdout.lines().count(line => line.get(2) == '.')
-    key_svg = saved("race-medium-7-key.svg")
-    expect key_svg.count("<polyline class='ride'") == 3
-    expect key_svg.count("class='needle'") == reports
-    sheet_svg = saved("race-medium-7-sheet.svg")
-    expect not sheet_svg.contains("<polyline") and not sheet_svg.contains("class='needle'")
-  })
-}
-
-test "both pages have the same grid, and by its numbers the key's lines are the answer"
+test "the pages are right for the first few seeds, and the key's lines are the maker's answer"
     with scenarios {
   level = each(Level.all)
-  seed = u64(each(0..4))
+  seed: u64 = each(0, 1, 2, 3, 7)
   with_tool(() => {
-    handout = make_handout(level, seed)
+    handout = checked_handout(level, seed)
     var rng = random.new(seed)
     expect rides_on(handout.key) == maker.make(edit rng, level).puzzle.answer
-    expect axes_of(handout.sheet) == axes_of(handout.key)
   })
 }
 

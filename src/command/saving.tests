@@ -2,6 +2,18 @@
 // that leads out of the folder, which only the built program refuses.
 import server/scenarios { read_file, run_command, write_file }
 import ../main { saved, with_tool }
+import ./known { known_output }
+
+test "the pages go in the folder that --out gives, which is made if it's missing" with scenarios {
+  with_tool(() => {
+    result = run_command("--level easy --seed 7 --out class/monday")
+    expect result.exit_code == 0 and result.stdout == known_output("easy-7")
+    expect run_command("--level easy --seed 7").exit_code == 0
+    for name in ["race-easy-7-sheet.svg", "race-easy-7-key.svg"] {
+      expect saved("class/monday/{name}") == saved(name)
+    }
+  })
+}
 
 test "making a puzzle again replaces its two files" with scenarios {
   with_tool(() => {
