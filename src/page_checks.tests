@@ -88,11 +88,16 @@ pub fn check_names(key: Picture, names: [Text], minutes: Int) {
 
     // A name may have been pushed down by one line of text, to make room.
     label = key.saying("{name}, {ride[end]} km")
-    expect label.group == lines[rider].group
+    expect label.group == lines[rider].group and label.group == "rider{rider}"
     expect label.middle().apart(lines[rider].points[end]) < 25.0
-    if rides.count(other => other[end] >= ride[end]) == 1 {
-      _ = key.saying("{name} won, covering {ride[end]} km in {minutes * end} minutes.")
-    }
+
+    // All of a rider's words are in that rider's colour.
+    own = key.texts().filter(text => text.group == label.group).map(text => text.words)
+    expect own == [label.words, name] + ride.map(km => "{km} km")
+
+    result = "{name} won, covering {ride[end]} km in {minutes * end} minutes."
+    has_won = rides.count(other => other[end] >= ride[end]) == 1
+    expect key.texts().count(text => text.words == result) == if has_won { 1 } else { 0 }
   }
 }
 

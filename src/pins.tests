@@ -5,7 +5,7 @@ import ./invent { invent_race, invent_speeds }
 import ./maker { Level }
 import ./race { Course }
 import ./reader { bands_on, check_band_ends, pins_on }
-import ./svg
+import ./svg { Picture }
 
 test "each pin marks its report's place, and no head covers another" {
   var rng = random.new(each(0..8))
@@ -46,14 +46,26 @@ test "a pin is drawn from its moment to its report's number" {
   expect second.starts_with("x1='556' y1='391'") and second.contains(">2</text>")
 }
 
+fn hard_race(edit rng: random.Rng) -> (Course, List<Ride>) {
+  course = Course { riders: 3, legs: 6, speeds: invent_speeds(edit rng, 3) }
+  (course, invent_race(edit rng, course))
+}
+
+fn has_lasted(fact: Fact) -> Bool { fact.points.size > 1 and fact.report.topic() != :gap }
+
+// Returns a key that has only these facts' pins and their marks.
+fn pinned_key(course: Course, rides: [Ride], facts: [Fact]) -> Picture {
+  layers = draw_pins(Grid.for_race(course, rides), rides, facts)
+  told = Commentary { names: [], lines: ["A report."], timing: :every_10 }
+  svg.open(sheet.page("Key", "Puzzle", Html.join([layers.under, layers.over]), told))
+}
+
 // A puzzle reports only a few of its race's moments, so its key is seldom as crowded as this.
 test "with a dot on every moment of a race, each pin still leads to its own mark" (seed: u32) {
   var rng = random.new(seed)
-  course = Course { riders: 3, legs: 6, speeds: invent_speeds(edit rng, 3) }
-  rides = invent_race(edit rng, course)
+  (course, rides) = hard_race(edit rng)
   everything = facts_of(rides)
-  var facts =
-    rng.sample(everything.filter(fact => fact.points.size > 1 and fact.report.topic() != :gap), 2)
+  var facts = rng.sample(everything.filter(fact => has_lasted(fact)), 2)
   facts.append(rng.sample(everything.filter(fact => fact.report.topic() == :gap), 1))
   for fact in everything {
     if fact.points.size == 1 and not facts.any(other => other.points == fact.points) {
@@ -61,9 +73,7 @@ test "with a dot on every moment of a race, each pin still leads to its own mark
     }
   }
 
-  layers = draw_pins(Grid.for_race(course, rides), rides, facts)
-  told = Commentary { names: [], lines: ["A report."], timing: :every_10 }
-  key = svg.open(sheet.page("Key", "Puzzle", Html.join([layers.under, layers.over]), told))
+  key = pinned_key(course, rides, facts)
   marks = bands_on(key) + key.all("polyline", "bracket") + key.all("circle", "dot")
   expect marks.size == facts.size
   for index, pin in pins_on(key) { expect pin.is_clearly_on(marks[index], key) }
@@ -71,13 +81,9 @@ test "with a dot on every moment of a race, each pin still leads to its own mark
 
 test "with a band on all that lasted in a race, both ends of each are plain to see" (seed: u32) {
   var rng = random.new(seed)
-  course = Course { riders: 3, legs: 6, speeds: invent_speeds(edit rng, 3) }
-  rides = invent_race(edit rng, course)
-  facts = facts_of(rides).filter(fact => fact.points.size > 1 and fact.report.topic() != :gap)
-  grid = Grid.for_race(course, rides)
-  layers = draw_pins(grid, rides, facts)
-  told = Commentary { names: [], lines: ["A report."], timing: :every_10 }
-  key = svg.open(sheet.page("Key", "Puzzle", Html.join([layers.under, layers.over]), told))
+  (course, rides) = hard_race(edit rng)
+  facts = facts_of(rides).filter(fact => has_lasted(fact))
+  key = pinned_key(course, rides, facts)
   expect bands_on(key).size == facts.size
   check_band_ends(key)
 }
