@@ -122,6 +122,24 @@ test "--check gives the reason if no report is enough alone" with scenarios {
   })
 }
 
+test "--check quotes all of a long reason" with scenarios {
+  with_tool(() => {
+    expect verdict_on(:hard, 5690, "Kofi 0 4") == """
+      Together, the reports below rule out this drawing:
+       1. Pia and Yara rode side by side from the start until minute 10.
+       2. Kofi slowed down at minute 10.
+       3. Pia waited at the 4 km post for 10 minutes, signing autographs.
+       4. At minute 20, Yara found fresh legs and sped up.
+       5. After 20 minutes, Yara had covered 8 km.
+       6. Kofi waited from minute 20 to minute 40, letting some ducks cross.
+       7. At minute 30, Pia was 2 km ahead of Kofi.
+       8. From minute 30 to minute 50, Yara pedalled along at one steady speed.
+       9. With a ring of the bell, Pia overtook Yara at minute 40!
+
+      """
+  })
+}
+
 test "--check gives a first hint for a blank grid" with scenarios {
   with_tool(() => {
     expect verdict_on(:easy, 7, "") == """
@@ -138,6 +156,16 @@ test "--check gives a hint for a right drawing that isn't finished" with scenari
       Right so far. Next, try Mo from minute 0 to 10, using:
        3. Mo slowed down at minute 10.
        7. With a ring of the bell, Nia overtook Mo at minute 30!
+
+      """
+  })
+}
+
+test "--check ignores spare commas and leading zeros" with scenarios {
+  with_tool(() => {
+    expect verdict_on(:easy, 7, ",Lena 0 05 5,, Pia 0 3 3,") == """
+      Right so far. Next, try Lena from minute 20 to 30, using:
+       2. Lena waited at the 5 km post for 20 minutes, letting some ducks cross.
 
       """
   })

@@ -15,7 +15,7 @@ pub fn known_output(name: Str) -> Text {
 // fails, mend the program and not the files. test/run.sh holds many more numbers to their puzzles.
 test "a number and a level make the puzzle that they always have, with --steps and --every too"
     with scenarios {
-  expect known_outputs.size == 15
+  expect known_outputs.size == 17
   name = known_outputs[each(0..known_outputs.size)].0.trim_suffix(".txt")
   (level, some(rest)) = name.cut('-') else panic("it begins LEVEL-SEED")
   seed_and_options = rest.replace("-every-", " --every ").replace("-steps", " --steps")

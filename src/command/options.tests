@@ -1,6 +1,7 @@
 // The options: what --help says, what's refused, and what happens without --seed.
 import server/scenarios { read_file, run_command }
 import ../main { saved, with_tool }
+import ./known { known_output }
 
 test "--help describes --steps, --check and --every" with scenarios {
   with_tool(() => {
@@ -9,6 +10,15 @@ test "--help describes --steps, --check and --every" with scenarios {
     expect help.contains("--check DRAWING") and help.contains("Lena 0 5 5, Pia 0 3")
     expect help.contains("--every N") and help.contains("from one marked time to the next")
     expect help.contains("10, 15, 20") and help.contains("10 by default")
+  })
+}
+
+test "the seed and the folder have short options" with scenarios {
+  with_tool(() => {
+    result = run_command("-s 18446744073709551615 -o class/monday")
+    expect result.exit_code == 0 and result.stdout == known_output("medium-18446744073709551615")
+    key = "race-medium-18446744073709551615-key.svg"
+    expect result.stderr.contains(key) and saved("class/monday/{key}").starts_with("<svg ")
   })
 }
 
@@ -45,6 +55,7 @@ test "an --every other than 10, 15 or 20 exits with 2, names the choices and sav
 test "--check exits with 2 and no verdict if it's misused, and says why" with scenarios {
   (arguments, complaint) = each(
     ("--check ''", "--seed"),
+    ("--check 'Lena 0 5'", "--seed"),
     ("--seed 7 --check '' --steps", "--steps"),
     ("--seed 7 --check '' --out class", "--out"),
     ("--seed 7 --check 'Lena 0 5, Omar 0 3'", "Lena and Pia"),
@@ -53,6 +64,7 @@ test "--check exits with 2 and no verdict if it's misused, and says why" with sc
     ("--seed 7 --check 'Lena 5 5'", "begin with 0"),
     ("--seed 7 --check 'Lena 0 5 5 5 8 8'", "5 marked times"),
     ("--seed 7 --check 'Lena 0 100'", "0 to 99"),
+    ("--seed 7 --check 'Lena 0 +5'", "+5"),
   )
   with_tool(() => {
     result = run_command("--level easy {arguments}")

@@ -65,6 +65,7 @@ test "if the folder or a page can't be saved, it says which, prints no puzzle an
     with scenarios {
   (options, obstacle) = each(
     ("--out taken", "taken"),
+    ("--seed 7 --out taken", "taken"),
     ("--seed 7", "race-easy-7-sheet.svg/inside"),
     ("--seed 7", "race-easy-7-key.svg/inside"),
     ("--seed 7 --steps", "race-easy-7-steps.svg/inside"),
