@@ -61,9 +61,12 @@ spec fn is_ride_from(course: Course, start: [Int], ride: [Int]) -> Bool {
 
 // Returns a way of finishing the drawing that makes all of the reports true, if there is one.
 pub fn Endings.race_with(self, reports: [Report]) -> Race? {
-  claim if result is some(race) { finishes(@course, @drawn, race) and are_true(reports, race) }
+  claim if result is some(race) {
+    finishes(@course, @drawn, race) and are_fairly_true(reports, race)
+  }
+
   claim every race: List<Ride> {
-    if finishes(@course, @drawn, race) and are_true(reports, race) { result is not none }
+    if finishes(@course, @drawn, race) and are_fairly_true(reports, race) { result is not none }
   }
 
   lists = @rides.map(own => own.map(ride => ride[..]))
@@ -74,7 +77,7 @@ pub fn Endings.race_with(self, reports: [Report]) -> Race? {
 // ended splits them into a few, and so shortens the lists cheaply if it's taken first.
 fn shortcuts(reports: [Report]) -> List<Report> {
   claim every race: List<Ride> {
-    if are_true(reports, race) { are_true(result, race) }
+    if are_fairly_true(reports, race) { are_fairly_true(result, race) }
   }
 
   reports.filter_map(said => {
@@ -83,7 +86,7 @@ fn shortcuts(reports: [Report]) -> List<Report> {
   })
 }
 
-pub spec fn are_true(reports: [Report], race: [Ride]) -> Bool {
+pub spec fn are_fairly_true(reports: [Report], race: [Ride]) -> Bool {
   every said in reports { is_fairly_true(said, race) }
 }
 
@@ -102,9 +105,9 @@ spec fn is_among(choices: [Choice], race: [Ride]) -> Bool {
 
 fn search(course: Course, reports: [Report], choices: [Choice]) -> Race? {
   proved require are_whole(course, choices)
-  claim if result is some(race) { is_among(choices, race) and are_true(reports, race) }
+  claim if result is some(race) { is_among(choices, race) and are_fairly_true(reports, race) }
   claim every race: List<Ride> {
-    if is_among(choices, race) and are_true(reports, race) { result is not none }
+    if is_among(choices, race) and are_fairly_true(reports, race) { result is not none }
   }
 
   if choices.any(own => own.is_empty()) { return none }
@@ -126,7 +129,7 @@ fn doers_of(course: Course, deed: Deed, choice: Choice) -> List<[Int]> {
   claim every ride in result { choice.has(ride) }
   claim every ride in choice { result.has(ride) == did_fairly(deed, ride) }
 
-  choice.filter(ride => deed.holds(course, ride))
+  choice.filter(ride => deed.holds_fairly(course, ride))
 }
 
 // The easiest report is taken first, since it shortens the lists for the others.
@@ -138,7 +141,7 @@ fn effort(said: Report, choices: [Choice]) -> Int {
 }
 
 spec fn is_wanted(choices: [Choice], first: Report, rest: [Report], race: [Ride]) -> Bool {
-  is_among(choices, race) and is_fairly_true(first, race) and are_true(rest, race)
+  is_among(choices, race) and is_fairly_true(first, race) and are_fairly_true(rest, race)
 }
 
 // Splits the shorter of the two riders' lists into groups that the meeting can't tell apart, and
@@ -225,10 +228,10 @@ fn partners_of(
   }
 
   if is_subject {
-    return choice.filter(partner => meeting.holds(course, ride, partner))
+    return choice.filter(partner => meeting.holds_fairly(course, ride, partner))
   }
 
-  choice.filter(partner => meeting.holds(course, partner, ride))
+  choice.filter(partner => meeting.holds_fairly(course, partner, ride))
 }
 
 fn narrowed(choices: [Choice], rider: Int, kept: Choice) -> List<Choice> {

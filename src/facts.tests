@@ -19,7 +19,7 @@ test "in every small race, each fact is true and is placed at the moment it desc
       race = [first, second]
       var crossings = Set<Int>()
       for fact in facts_of(race) {
-        expect model.is_true(fact.report, race)
+        expect model.is_loosely_true(fact.report, race)
         expect fact.points.map(point => tick_of(point)) == model.ticks_described(fact.report, race)
         match fact.report {
           :solo(rider, _) => expect fact.points.all(point => is_on(race[rider], point))

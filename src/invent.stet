@@ -1,6 +1,6 @@
 // Invents races that are worth reporting.
 import random { Rng }
-import ./meaning { fits, keeps_rules }
+import ./meaning { is_race, keeps_rules }
 import ./race { Course, Race, Ride, Speed, distance, speed_in, winner }
 
 // The fastest speed in a race is from 18 to 36 km/h.
@@ -72,7 +72,7 @@ fn has_rest(ride: [Int]) -> Bool {
 
 // Returns a race with one winner, in which somebody stops.
 pub fn invent_race(edit rng: Rng, course: Course) -> Race {
-  claim fits(course, [], result)
+  claim is_race(course, result)
 
   loop {
     var rides = List<Ride>()

@@ -3,7 +3,7 @@ import random { Rng }
 import ./facts { Fact, facts_of }
 import ./invent { invent_race, invent_speeds }
 import ./meaning {
-  fits, is_fairly_true, is_strictly_true, never_goes_back, rules_forbid_going_back,
+  fits_loosely, is_fairly_true, is_race, is_strictly_true, never_goes_back, rules_forbid_going_back,
 }
 import ./pupil { can_solve, pencil_in }
 import ./puzzle { Puzzle }
@@ -57,7 +57,7 @@ pub fn make(edit rng: Rng, level: Level) -> Made {
   var drafts = List<List<Fact>>()
   proof rules_forbid_going_back(course)
   while drafts.size < drafts_per_puzzle {
-    invariant every draft in drafts { tells_of_a_race(course, draft) }
+    invariant every draft in drafts { tells_strictly_of_a_race(course, draft) }
 
     rides = invent_race(edit rng, course)
     draft = select(course, candidates(edit rng, rides), level.foresight)
@@ -76,9 +76,11 @@ pub fn make(edit rng: Rng, level: Level) -> Made {
   }
 
   prove every rides: List<Ride> {
-    if fits(course, [], rides) and tells_of(rides, shortest) { tells_of(puzzle.answer, facts) }
+    if is_race(course, rides) and tells_strictly_of(rides, shortest) {
+      tells_strictly_of(puzzle.answer, facts)
+    }
   } by {
-    prove tells_of(rides, facts)
+    prove tells_strictly_of(rides, facts)
 
     // The invented race fits the reports, so it's the answer that the search found.
     prove rides == puzzle.answer
@@ -87,18 +89,18 @@ pub fn make(edit rng: Rng, level: Level) -> Made {
   Made { puzzle, facts }
 }
 
-spec fn tells_of(rides: [Ride], facts: [Fact]) -> Bool {
+spec fn tells_strictly_of(rides: [Ride], facts: [Fact]) -> Bool {
   every fact in facts { is_strictly_true(fact.report, rides) }
 }
 
-spec fn tells_of_a_race(course: Course, facts: [Fact]) -> Bool {
-  any rides: List<Ride> { fits(course, [], rides) and tells_of(rides, facts) }
+spec fn tells_strictly_of_a_race(course: Course, facts: [Fact]) -> Bool {
+  any rides: List<Ride> { is_race(course, rides) and tells_strictly_of(rides, facts) }
 }
 
 // Returns the race's facts in the order to try them, without any that repeat an earlier one.
 fn candidates(edit rng: Rng, rides: [Ride]) -> List<Fact> {
   proved require every ride in rides { ride.size == rides[0].size and never_goes_back(ride) }
-  claim tells_of(rides, result)
+  claim tells_strictly_of(rides, result)
 
   var ranked = List<(F64, Fact)>()
   for fact in facts_of(rides) {
@@ -131,7 +133,7 @@ fn repeats(fact: Fact, earlier: Fact) -> Bool {
 // distances alone are enough, so the candidates don't run out.
 fn select(course: Course, candidates: [Fact], foresight: Size) -> List<Fact> {
   claim every rides: List<Ride> {
-    if tells_of(rides, candidates) { tells_of(rides, result) }
+    if tells_strictly_of(rides, candidates) { tells_strictly_of(rides, result) }
   }
 
   var chosen = List<Fact>()

@@ -8,7 +8,7 @@ test "a puzzle's reports are true, in order, enough for a pupil, and all needed"
   expect puzzle.answer.size == level.riders and puzzle.answer[0].size == level.legs + 1
   expect puzzle.reports == facts.map(fact => fact.report)
   expect puzzle.reports.all(
-    said => model.is_true(said, puzzle.answer) and model.is_fairly_true(said, puzzle.answer)
+    said => model.is_loosely_true(said, puzzle.answer) and model.is_fairly_true(said, puzzle.answer)
   )
   expect facts
     .map(fact => fact.points[0].tenths.round().to_int() else panic("it's finite"))

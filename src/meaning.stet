@@ -3,11 +3,14 @@
 import ./race { Course, Ride }
 import ./report { Deed, Meeting, Report }
 
-// The race keeps the printed rules, and every report is true of it.
-pub spec fn fits(course: Course, reports: [Report], rides: [Ride]) -> Bool {
-  is_drawing(course, rides)
-    and every ride in rides { ride.size == course.legs + 1 }
-    and every said in reports { is_true(said, rides) }
+// The race keeps the printed rules, and every report is loosely true of it.
+pub spec fn fits_loosely(course: Course, reports: [Report], rides: [Ride]) -> Bool {
+  is_race(course, rides) and every said in reports { is_loosely_true(said, rides) }
+}
+
+// The rides keep the printed rules, and are finished.
+pub spec fn is_race(course: Course, rides: [Ride]) -> Bool {
+  is_drawing(course, rides) and every ride in rides { ride.size == course.legs + 1 }
 }
 
 // The rides keep the printed rules, but may not be finished.
@@ -53,7 +56,7 @@ pub spec fn grows_into(drawn: [Ride], rides: [Ride]) -> Bool {
 
 // The race is a way of finishing the drawing by the printed rules.
 pub spec fn finishes(course: Course, drawn: [Ride], rides: [Ride]) -> Bool {
-  fits(course, [], rides) and grows_into(drawn, rides)
+  is_race(course, rides) and grows_into(drawn, rides)
 }
 
 // These are places in the list of reports, each once and in order.
@@ -64,7 +67,12 @@ pub spec fn is_set_of(reports: [Report], cited: [Int]) -> Bool {
 }
 
 // No way of finishing the drawing makes all of the cited reports true, read fairly.
-pub spec fn rules_out(course: Course, reports: [Report], cited: [Int], drawn: [Ride]) -> Bool {
+pub spec fn rules_out_fairly(
+  course: Course,
+  reports: [Report],
+  cited: [Int],
+  drawn: [Ride],
+) -> Bool {
   is_set_of(reports, cited) and every rides: List<Ride> {
     if finishes(course, drawn, rides) {
       any index in cited { not is_fairly_true(reports[index], rides) }
@@ -74,8 +82,8 @@ pub spec fn rules_out(course: Course, reports: [Report], cited: [Int], drawn: [R
 
 // The cited reports rule out the drawing, and no fewer do.
 pub spec fn is_reason(course: Course, reports: [Report], cited: [Int], drawn: [Ride]) -> Bool {
-  rules_out(course, reports, cited, drawn) and every other: List<Int> {
-    if other.size < cited.size { not rules_out(course, reports, other, drawn) }
+  rules_out_fairly(course, reports, cited, drawn) and every other: List<Int> {
+    if other.size < cited.size { not rules_out_fairly(course, reports, other, drawn) }
   }
 }
 
@@ -99,7 +107,7 @@ pub proof fn some_speed_comes_next(course: Course, reports: [Report], drawn: [Ri
   require is_drawing(course, drawn)
 
   claim every rides: List<Ride> {
-    if fits(course, reports, rides) and grows_into(drawn, rides) {
+    if fits_loosely(course, reports, rides) and grows_into(drawn, rides) {
       every rider in 0..drawn.size {
         if drawn[rider].size <= course.legs {
           any speed in course.speeds { goes_on_at(drawn, rides, rider, speed) }
@@ -110,15 +118,15 @@ pub proof fn some_speed_comes_next(course: Course, reports: [Report], drawn: [Ri
 }
 
 // This reads a report loosely, which suits showing that no other race fits.
-pub spec fn is_true(said: Report, rides: [Ride]) -> Bool {
+pub spec fn is_loosely_true(said: Report, rides: [Ride]) -> Bool {
   match said {
-    :solo(rider, deed) => rider < rides.size and did(deed, rides[rider])
+    :solo(rider, deed) => rider < rides.size and did_loosely(deed, rides[rider])
     :pair(rider, other, meeting) =>
-      rider < rides.size and other < rides.size and met(meeting, rides[rider], rides[other])
+      rider < rides.size and other < rides.size and met_loosely(meeting, rides[rider], rides[other])
   }
 }
 
-pub spec fn did(deed: Deed, ride: [Int]) -> Bool {
+pub spec fn did_loosely(deed: Deed, ride: [Int]) -> Bool {
   match deed {
     :reached(mark, km) => mark < ride.size and ride[mark] == km
     :waited(span) => span.to < ride.size
@@ -138,7 +146,7 @@ pub spec fn did(deed: Deed, ride: [Int]) -> Bool {
   }
 }
 
-pub spec fn met(meeting: Meeting, ride: [Int], other: [Int]) -> Bool {
+pub spec fn met_loosely(meeting: Meeting, ride: [Int], other: [Int]) -> Bool {
   ride.size == other.size and match meeting {
     :led(mark, km) => mark < ride.size and ride[mark] == other[mark] + km
     :overtook_on(mark) => overtook_on(ride, other, mark)
@@ -176,7 +184,7 @@ pub spec fn overtook_at(ride: [Int], other: [Int], mark: Int, km: Int) -> Bool {
 
 // This reads a report fairly, as a pupil may be held to it, which suits blaming a drawing.
 pub spec fn is_fairly_true(said: Report, rides: [Ride]) -> Bool {
-  is_true(said, rides) and match said {
+  is_loosely_true(said, rides) and match said {
     :solo(rider, deed) => did_fairly(deed, rides[rider])
     :pair(rider, other, meeting) => met_fairly(meeting, rides[rider], rides[other])
   }
@@ -184,7 +192,7 @@ pub spec fn is_fairly_true(said: Report, rides: [Ride]) -> Bool {
 
 // A wait is exactly as long as is said, and begins and ends at any times that are given.
 pub spec fn did_fairly(deed: Deed, ride: [Int]) -> Bool {
-  did(deed, ride) and match deed {
+  did_loosely(deed, ride) and match deed {
     :waited(span) => is_at_post_only(ride, ride[span.from], span.from, span.to)
     :waited_at(km, legs) => any mark in 0..ride.size - legs {
       is_at_post_only(ride, km, mark, mark + legs)
@@ -201,7 +209,7 @@ pub spec fn is_at_post_only(ride: [Int], km: Int, from: Int, to: Int) -> Bool {
 // Two who rode side by side were both moving throughout. Unless the race ended then, they aren't
 // level at the next mark.
 pub spec fn met_fairly(meeting: Meeting, ride: [Int], other: [Int]) -> Bool {
-  met(meeting, ride, other) and match meeting {
+  met_loosely(meeting, ride, other) and match meeting {
     :joined(span) => (span.to == ride.size - 1 or ride[span.to + 1] != other[span.to + 1])
       and every leg in span.from..span.to {
         ride[leg] < ride[leg + 1] and other[leg] < other[leg + 1]
@@ -248,7 +256,7 @@ pub proof fn only_legs_at_the_post_matter(
 
 // This reads a report strictly, which is how it has to hold of the answer.
 pub spec fn is_strictly_true(said: Report, rides: [Ride]) -> Bool {
-  is_true(said, rides) and match said {
+  is_loosely_true(said, rides) and match said {
     :solo(rider, deed) => did_strictly(deed, rides[rider])
     :pair(rider, other, meeting) =>
       rider != other and met_strictly(meeting, rides[rider], rides[other])
@@ -257,7 +265,7 @@ pub spec fn is_strictly_true(said: Report, rides: [Ride]) -> Bool {
 
 // A wait or a steady stretch lasted no longer than is said, and a change of pace was on the move.
 pub spec fn did_strictly(deed: Deed, ride: [Int]) -> Bool {
-  did(deed, ride) and match deed {
+  did_loosely(deed, ride) and match deed {
     :reached(_, _) => true
     :waited(span) | :kept_pace(span) => bends_at(ride, span.from) and bends_at(ride, span.to)
     :waited_at(km, legs) => legs > 0
@@ -273,7 +281,7 @@ pub spec fn bends_at(ride: [Int], mark: Int) -> Bool {
 
 // A rider who led was in front, and two who rode side by side kept moving, and then parted.
 pub spec fn met_strictly(meeting: Meeting, ride: [Int], other: [Int]) -> Bool {
-  met(meeting, ride, other) and match meeting {
+  met_loosely(meeting, ride, other) and match meeting {
     :led(_, km) => km > 0
     :overtook_on(_) | :overtook_during(_) | :overtook_halfway(_) | :overtook_at(_) => true
     :joined(span) => (span.to == ride.size - 1 or ride[span.to + 1] != other[span.to + 1])
@@ -286,7 +294,7 @@ pub proof fn catching_up_is_not_overtaking(ride: [Int], other: [Int], meeting: M
   require ride.size == other.size, every mark in 0..ride.size { ride[mark] <= other[mark] }
   require meeting is not :led(_, _) | :joined(_)
 
-  claim not met(meeting, ride, other)
+  claim not met_loosely(meeting, ride, other)
 }
 
 // If two riders are alongside for a leg, then whatever they did before and after, no overtaking can
@@ -297,9 +305,11 @@ pub proof fn riding_alongside_is_not_overtaking(ride: [Int], other: [Int], leg: 
   require ride[leg] == other[leg], ride[leg + 1] == other[leg + 1]
   require ride[leg] <= km <= ride[leg + 1]
 
-  claim not met(:overtook_on(leg), ride, other) and not met(:overtook_on(leg + 1), ride, other)
-  claim not met(:overtook_during(leg), ride, other) and not met(:overtook_halfway(leg), ride, other)
-  claim not met(:overtook_at(km), ride, other)
+  claim not met_loosely(:overtook_on(leg), ride, other)
+    and not met_loosely(:overtook_on(leg + 1), ride, other)
+  claim not met_loosely(:overtook_during(leg), ride, other)
+    and not met_loosely(:overtook_halfway(leg), ride, other)
+  claim not met_loosely(:overtook_at(km), ride, other)
 }
 
 // A rider who catches up, rides alongside for a leg or more and then pulls ahead for good isn't
@@ -316,5 +326,5 @@ pub proof fn pulling_ahead_later_is_not_overtaking(
   require every mark in leg + 2..ride.size { ride[mark] >= other[mark] }
   require meeting is not :led(_, _) | :joined(_)
 
-  claim not met(meeting, ride, other) and not met(meeting, other, ride)
+  claim not met_loosely(meeting, ride, other) and not met_loosely(meeting, other, ride)
 }

@@ -30,7 +30,7 @@ pub fn overtakings(ride: [Int], other: [Int]) -> List<Int> {
 }
 
 // Reads the report loosely.
-pub fn is_true(report: Report, race: [List<Int>]) -> Bool {
+pub fn is_loosely_true(report: Report, race: [List<Int>]) -> Bool {
   end = (race[0].size - 1) * 60
   match report {
     :solo(rider, deed) => {
@@ -95,12 +95,12 @@ pub fn is_fairly_true(report: Report, race: [List<Int>]) -> Bool {
     :solo(rider, :waited_at(km, legs)) => waits(race[rider]).any(((from, to)) => {
       position(race[rider], from) == km * 60 and to - from == legs * 60
     })
-    :pair(rider, other, :joined(span)) => is_true(report, race)
+    :pair(rider, other, :joined(span)) => is_loosely_true(report, race)
       and every tick in span.from * 60..span.to * 60 {
         pace(race[rider], tick) > 0 and pace(race[other], tick) > 0
       }
       and (span.to == race[0].size - 1 or lead(race[rider], race[other], span.to * 60 + 60) != 0)
-    else => is_true(report, race)
+    else => is_loosely_true(report, race)
   }
 }
 

@@ -29,7 +29,7 @@ pub fn check_handout(handout: Handout, level: Level, name: Str, minutes: Int) {
 fn check_solution(handout: Handout, level: Level) {
   told = read_sheet(handout.sheet)
   rides = rides_on(handout.key)
-  expect told.reports.all(said => model.is_true(said, rides))
+  expect told.reports.all(said => model.is_loosely_true(said, rides))
   expect Puzzle.of(told.course, told.reports)?.answer == rides
   expect pencil_in(told.course, told.reports, level.foresight) == rides
 }

@@ -1,5 +1,5 @@
 // A puzzle, and the search that shows it has exactly one answer.
-import ./meaning { fits, grows_into, is_drawing, never_goes_back, rules_forbid_going_back }
+import ./meaning { fits_loosely, grows_into, is_drawing, never_goes_back, rules_forbid_going_back }
 import ./race { Course, Race, Ride, with_leg }
 import ./report { Report }
 
@@ -9,11 +9,11 @@ pub type Puzzle {
   pub readonly answer: Race,
 }
   // The answer keeps the printed rules, and every report is true of it.
-  claim fits(@course, @reports, @answer)
+  claim fits_loosely(@course, @reports, @answer)
 
   // No other race does.
   claim every rides: List<Ride> {
-    if fits(@course, @reports, rides) { rides == @answer }
+    if fits_loosely(@course, @reports, rides) { rides == @answer }
   }
 
   // Nobody goes backward.
@@ -31,13 +31,13 @@ pub fn Puzzle.of(course: Course, reports: [Report]) -> Puzzle? {
 // Returns every way to finish the drawing that fits the reports.
 fn completions(course: Course, reports: [Report], drawn: [Ride]) -> List<Race> {
   proved require is_drawing(course, drawn)
-  claim every rides in result { fits(course, reports, rides) }
+  claim every rides in result { fits_loosely(course, reports, rides) }
   claim every rides: List<Ride> {
-    if fits(course, reports, rides) and grows_into(drawn, rides) { result.has(rides) }
+    if fits_loosely(course, reports, rides) and grows_into(drawn, rides) { result.has(rides) }
   }
 
   proof rules_forbid_going_back(course)
-  if not reports.all(said => said.allows(course, drawn)) { return [] }
+  if not reports.all(said => said.allows_loosely(course, drawn)) { return [] }
 
   // Drawing the shortest line next lets reports about two riders cut the search early.
   rider = drawn.find_min_by(ride => ride.size) else return [copy drawn]
@@ -46,10 +46,12 @@ fn completions(course: Course, reports: [Report], drawn: [Ride]) -> List<Race> {
   for index, speed in course.speeds {
     // Every race whose next leg has one of the speeds tried so far has been found.
     invariant every rides: List<Ride> {
-      if fits(course, reports, rides) and grows_into(drawn, rides) and any tried in 0..index {
-        rides[rider][drawn[rider].size]
-          == drawn[rider][drawn[rider].size - 1] + course.speeds[tried]
-      } {
+      if fits_loosely(course, reports, rides)
+          and grows_into(drawn, rides)
+          and any tried in 0..index {
+            rides[rider][drawn[rider].size]
+              == drawn[rider][drawn[rider].size - 1] + course.speeds[tried]
+          } {
         found.has(rides)
       }
     }

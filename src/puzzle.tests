@@ -33,7 +33,7 @@ test "the search finds the same races as trying them all" (seed: u32, count: u8)
   var expected = List<Race>()
   for first in rides {
     for second in rides {
-      if reports.all(said => model.is_true(said, [first, second])) {
+      if reports.all(said => model.is_loosely_true(said, [first, second])) {
         expected.push([first, second])
       }
     }

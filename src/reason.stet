@@ -1,6 +1,6 @@
 // Why a drawing is wrong: the fewest reports that rule it out, read fairly.
 import ./endings { Endings }
-import ./meaning { finishes, is_drawing, is_fairly_true, is_reason, is_set_of, rules_out }
+import ./meaning { finishes, is_drawing, is_fairly_true, is_reason, is_set_of, rules_out_fairly }
 import ./race { Course, Ride }
 import ./report { Report }
 
@@ -16,7 +16,7 @@ pub fn reason_for(course: Course, reports: [Report], drawn: [Ride], most: Size) 
   }
 
   claim every cited: List<Int> {
-    if cited.size <= most and rules_out(course, reports, cited, drawn) { result is not none }
+    if cited.size <= most and rules_out_fairly(course, reports, cited, drawn) { result is not none }
   }
 
   endings = Endings.of(course, drawn)
@@ -27,12 +27,12 @@ pub fn reason_for(course: Course, reports: [Report], drawn: [Ride], most: Size) 
   for size in 0..most + 1 {
     invariant every truths in found { is_ending(course, reports, drawn, truths) }
     invariant every cited: List<Int> {
-      if cited.size < size { not rules_out(course, reports, cited, drawn) }
+      if cited.size < size { not rules_out_fairly(course, reports, cited, drawn) }
     }
 
     sets = sets_of(reports, size)
     for at, cited in sets {
-      invariant every tried in sets[..at] { not rules_out(course, reports, tried, drawn) }
+      invariant every tried in sets[..at] { not rules_out_fairly(course, reports, tried, drawn) }
 
       if found.any(truths => cited.all(index => truths[index])) { continue }
       found.push(truths_with(endings, reports, cited) else return copy cited)
@@ -46,14 +46,14 @@ pub fn reason_for(course: Course, reports: [Report], drawn: [Ride], most: Size) 
 pub fn lone_reasons(course: Course, reports: [Report], drawn: [Ride]) -> Cited {
   proved require is_drawing(course, drawn)
   claim every index: Int {
-    result.has(index) == rules_out(course, reports, [index], drawn)
+    result.has(index) == rules_out_fairly(course, reports, [index], drawn)
   }
 
   endings = Endings.of(course, drawn)
   var cited: Cited = []
   for index in 0..reports.size {
     invariant every other: Int {
-      cited.has(other) == (other < index and rules_out(course, reports, [other], drawn))
+      cited.has(other) == (other < index and rules_out_fairly(course, reports, [other], drawn))
     }
 
     if truths_with(endings, reports, [index]) is none { cited.push(index) }
@@ -74,11 +74,11 @@ spec fn is_ending(course: Course, reports: [Report], drawn: [Ride], truths: [Boo
 // Finds an ending that makes the cited reports true, and returns which of all the reports it does.
 fn truths_with(endings: Endings, reports: [Report], cited: [Int]) -> List<Bool>? {
   proved require is_set_of(reports, cited)
-  claim (result is none) == rules_out(endings.course, reports, cited, endings.drawn)
+  claim (result is none) == rules_out_fairly(endings.course, reports, cited, endings.drawn)
   claim if result is some(truths) { is_ending(endings.course, reports, endings.drawn, truths) }
 
   race = try endings.race_with(cited.map(index => reports[index]))
-  reports.map(said => said.holds(endings.course, race))
+  reports.map(said => said.holds_fairly(endings.course, race))
 }
 
 // Returns every set of this many reports, in number order.

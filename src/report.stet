@@ -1,13 +1,9 @@
-// What a reporter can say, and which drawings agree with it.
-//
-// `allows` reads a report loosely. "Waited from minute 20 to 30" allows a longer wait, for
-// instance. A graph that's the only one under this reading is then the only one under any stricter
-// reading too.
-//
-// `holds` reads it fairly, which is how reasons do, so that a longer wait is blamed on its report.
+// What a reporter can say, and which drawings agree with it, read loosely or fairly. meaning.stet
+// says how the readings differ, and what each is for.
 import ./meaning {
-  begins, can_stand_in, did, did_fairly, grows_into, is_drawing, is_fairly_true, is_true, is_whole,
-  met, met_fairly, never_goes_back, only_legs_at_the_post_matter, overtook_at,
+  begins, can_stand_in, did_loosely, did_fairly, grows_into, is_drawing, is_fairly_true,
+  is_loosely_true, is_whole, met_loosely, met_fairly, never_goes_back, only_legs_at_the_post_matter,
+  overtook_at,
 }
 import ./race { Course, Ride, distance, speed_in }
 
@@ -49,26 +45,28 @@ pub fn Report.topic(self) -> Topic {
 }
 
 // Whether the rides, as far as they've been drawn, agree with the report. For a finished race,
-// that's whether the report is true.
-pub fn Report.allows(self, course: Course, drawn: [Ride]) -> Bool {
+// that's whether the report is loosely true.
+pub fn Report.allows_loosely(self, course: Course, drawn: [Ride]) -> Bool {
   // In a finished race, it allows only what's true.
-  claim if result and every ride in drawn { ride.size == course.legs + 1 } { is_true(self, drawn) }
+  claim if result and every ride in drawn { ride.size == course.legs + 1 } {
+    is_loosely_true(self, drawn)
+  }
 
   // It never rules out the beginning of a race that the report is true of.
   claim every rides: List<Ride> {
     if is_drawing(course, drawn)
         and grows_into(drawn, rides)
         and every ride in rides { ride.size == course.legs + 1 and never_goes_back(ride) }
-        and is_true(self, rides) {
+        and is_loosely_true(self, rides) {
       result
     }
   }
 
   match self {
-    :solo(rider, deed) => rider < drawn.size and deed.allows(course.legs, drawn[rider])
+    :solo(rider, deed) => rider < drawn.size and deed.allows_loosely(course.legs, drawn[rider])
     :pair(rider, other, meeting) => rider < drawn.size
       and other < drawn.size
-      and meeting.allows(course.legs, drawn[rider], drawn[other])
+      and meeting.allows_loosely(course.legs, drawn[rider], drawn[other])
   }
 }
 
@@ -76,10 +74,10 @@ spec fn is_start(legs: Int, start: [Int], whole: [Int]) -> Bool {
   start.size > 0 and begins(start, whole) and whole.size == legs + 1 and never_goes_back(whole)
 }
 
-pub fn Deed.allows(self, legs: Size, ride: [Int]) -> Bool {
-  claim if result and ride.size == legs + 1 { did(self, ride) }
+pub fn Deed.allows_loosely(self, legs: Size, ride: [Int]) -> Bool {
+  claim if result and ride.size == legs + 1 { did_loosely(self, ride) }
   claim every whole: List<Int> {
-    if is_start(legs, ride, whole) and did(self, whole) { result }
+    if is_start(legs, ride, whole) and did_loosely(self, whole) { result }
   }
 
   last = ride.size - 1
@@ -99,12 +97,12 @@ pub fn Deed.allows(self, legs: Size, ride: [Int]) -> Bool {
   }
 }
 
-pub fn Meeting.allows(self, legs: Size, ride: [Int], other: [Int]) -> Bool {
-  claim if result and ride.size == other.size == legs + 1 { met(self, ride, other) }
+pub fn Meeting.allows_loosely(self, legs: Size, ride: [Int], other: [Int]) -> Bool {
+  claim if result and ride.size == other.size == legs + 1 { met_loosely(self, ride, other) }
   claim every whole: List<Int>, whole_other: List<Int> {
     if is_start(legs, ride, whole)
         and is_start(legs, other, whole_other)
-        and met(self, whole, whole_other) {
+        and met_loosely(self, whole, whole_other) {
       result
     }
   }
@@ -133,22 +131,23 @@ pub fn Meeting.allows(self, legs: Size, ride: [Int], other: [Int]) -> Bool {
 }
 
 // Whether the report is true of a finished race, read fairly.
-pub fn Report.holds(self, course: Course, race: [Ride]) -> Bool {
+pub fn Report.holds_fairly(self, course: Course, race: [Ride]) -> Bool {
   proved require every ride in race { is_whole(course, ride) }
   claim result == is_fairly_true(self, race)
 
   match self {
-    :solo(rider, deed) => rider < race.size and deed.holds(course, race[rider])
-    :pair(rider, other, meeting) =>
-      rider < race.size and other < race.size and meeting.holds(course, race[rider], race[other])
+    :solo(rider, deed) => rider < race.size and deed.holds_fairly(course, race[rider])
+    :pair(rider, other, meeting) => rider < race.size
+      and other < race.size
+      and meeting.holds_fairly(course, race[rider], race[other])
   }
 }
 
-pub fn Deed.holds(self, course: Course, ride: [Int]) -> Bool {
+pub fn Deed.holds_fairly(self, course: Course, ride: [Int]) -> Bool {
   proved require is_whole(course, ride)
   claim result == did_fairly(self, ride)
 
-  @allows(course.legs, ride) and match self {
+  @allows_loosely(course.legs, ride) and match self {
     :waited(span) => (span.from == 0 or speed_in(ride, span.from - 1) > 0)
       and (span.to == course.legs or speed_in(ride, span.to) > 0)
     :waited_at(km, length) => every mark in length + 1..ride.size {
@@ -158,17 +157,17 @@ pub fn Deed.holds(self, course: Course, ride: [Int]) -> Bool {
   }
 }
 
-pub fn Meeting.holds(self, course: Course, ride: [Int], other: [Int]) -> Bool {
+pub fn Meeting.holds_fairly(self, course: Course, ride: [Int], other: [Int]) -> Bool {
   proved require is_whole(course, ride), is_whole(course, other)
   claim result == met_fairly(self, ride, other)
 
-  if not @allows(course.legs, ride, other) { return false }
+  if not @allows_loosely(course.legs, ride, other) { return false }
   :joined(span) = self else return true
   (span.to == course.legs or speed_in(ride, span.to) != speed_in(other, span.to))
     and every leg in span.from..span.to { speed_in(ride, leg) > 0 }
 }
 
-// Whether two finished rides are the same wherever this meeting's `holds` could look.
+// Whether two finished rides are the same wherever this meeting's `holds_fairly` could look.
 pub fn Meeting.sees_alike(self, ride: [Int], twin: [Int]) -> Bool {
   proved require ride.size == twin.size, never_goes_back(ride), never_goes_back(twin)
   claim if ride == twin { result }

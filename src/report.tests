@@ -31,13 +31,14 @@ test "each report agrees with the model on every small race, and on each part of
   for ride in rides {
     for other in rides {
       for report in reports {
-        is_true = model.is_true(report, [ride, other])
-        expect report.allows(course, [ride, other]) == is_true
-        expect report.holds(course, [ride, other]) == model.is_fairly_true(report, [ride, other])
-        if not is_true { continue }
+        is_loosely_true = model.is_loosely_true(report, [ride, other])
+        expect report.allows_loosely(course, [ride, other]) == is_loosely_true
+        expect report.holds_fairly(course, [ride, other])
+          == model.is_fairly_true(report, [ride, other])
+        if not is_loosely_true { continue }
         for size in 1..=4 {
           for other_size in 1..=4 {
-            expect report.allows(course, [copy ride[..size], copy other[..other_size]])
+            expect report.allows_loosely(course, [copy ride[..size], copy other[..other_size]])
           }
         }
       }
@@ -47,7 +48,7 @@ test "each report agrees with the model on every small race, and on each part of
 
 fn overtakings_allowed(ride: Ride, other: Ride) -> List<Report> {
   all_reports().filter(report => {
-    report.topic() == :overtaking and report.allows(course, [ride, other])
+    report.topic() == :overtaking and report.allows_loosely(course, [ride, other])
   })
 }
 
@@ -69,7 +70,8 @@ test "catching up isn't overtaking" {
 }
 
 test "a report rules out a drawing as soon as the drawing goes wrong" {
-  expect not Report.solo(0, :waited(Span { from: 1, to: 3 })).allows(course, [[0, 2, 3], [0]])
-  expect not Report.solo(0, :waited_at(3, 1)).allows(course, [[0, 2, 4], [0]])
-  expect not Report.pair(0, 1, :overtook_on(2)).allows(course, [[0, 4], [0, 2]])
+  expect not Report.solo(0, :waited(Span { from: 1, to: 3 }))
+    .allows_loosely(course, [[0, 2, 3], [0]])
+  expect not Report.solo(0, :waited_at(3, 1)).allows_loosely(course, [[0, 2, 4], [0]])
+  expect not Report.pair(0, 1, :overtook_on(2)).allows_loosely(course, [[0, 4], [0, 2]])
 }

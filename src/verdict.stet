@@ -1,5 +1,5 @@
 // Judges a pupil's drawing.
-import ./meaning { grows_into, is_attempt, is_drawing, is_reason, keeps_rules, rules_out }
+import ./meaning { grows_into, is_attempt, is_drawing, is_reason, keeps_rules, rules_out_fairly }
 import ./puzzle { Puzzle }
 import ./race { Course, Ride, speed_in }
 import ./reason { Cited, lone_reasons, reason_for }
@@ -29,13 +29,14 @@ pub fn judge(puzzle: Puzzle, drawn: [Ride]) -> Verdict {
   // No report is blamed wrongly, and none that's enough by itself is left out.
   claim if result is :ruled_out_by_each(cited) {
     cited.size > 0 and every index: Int {
-      cited.has(index) == rules_out(puzzle.course, puzzle.reports, [index], drawn)
+      cited.has(index) == rules_out_fairly(puzzle.course, puzzle.reports, [index], drawn)
     }
   }
 
   claim if result is :ruled_out_together(cited) {
-    is_reason(puzzle.course, puzzle.reports, cited, drawn)
-      and every index: Int { not rules_out(puzzle.course, puzzle.reports, [index], drawn) }
+    is_reason(puzzle.course, puzzle.reports, cited, drawn) and every index: Int {
+      not rules_out_fairly(puzzle.course, puzzle.reports, [index], drawn)
+    }
   }
 
   odd = odd_legs(puzzle.course, drawn)
