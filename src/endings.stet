@@ -5,8 +5,8 @@
 // that draws leg by leg would take hours. This one keeps a list of whole rides for each rider, and
 // lets each report in turn narrow the lists.
 import ./meaning {
-  begins, can_stand_in, did_fairly, finishes, is_drawing, is_fairly_true, is_whole, keeps_rules,
-  met_fairly, rules_forbid_going_back,
+  begins, did_fairly, finishes, is_drawing, is_fairly_true, is_whole, keeps_rules, met_fairly,
+  never_goes_back, overtook_at, rules_forbid_going_back,
 }
 import ./race { Course, Race, Ride, distance }
 import ./report { Deed, Meeting, Report }
@@ -190,7 +190,7 @@ fn search_by_meeting(
     // Nothing in this group will do, and no other ride is dropped with it.
     spec before = untried
     spec tried = group
-    untried.retain(twin => not meeting.sees_alike(ride, twin))
+    untried.retain(twin => not sees_alike(meeting, ride, twin))
     prove every twin in before { tried.has(twin) or untried.has(twin) }
   }
 
@@ -202,10 +202,10 @@ fn group_of(course: Course, ride: [Int], meeting: Meeting, choice: Choice) -> Li
   proved require is_whole(course, ride), every twin in choice { is_whole(course, twin) }
   claim every twin in result { choice.has(twin) and can_stand_in(meeting, ride, twin) }
   claim every twin in choice {
-    if meeting.sees_alike(ride, twin) { result.has(twin) }
+    if sees_alike(meeting, ride, twin) { result.has(twin) }
   }
 
-  choice.filter(twin => meeting.sees_alike(ride, twin))
+  choice.filter(twin => sees_alike(meeting, ride, twin))
 }
 
 // Returns the rides that `ride` has the meeting with, as its subject or else as its object.
@@ -248,4 +248,73 @@ fn narrowed(choices: [Choice], rider: Int, kept: Choice) -> List<Choice> {
   var fewer = copy choices
   fewer[rider] = kept
   fewer
+}
+
+// Whether two finished rides are the same wherever the meeting's `holds_fairly` could look.
+fn sees_alike(meeting: Meeting, ride: [Int], twin: [Int]) -> Bool {
+  proved require ride.size == twin.size, never_goes_back(ride), never_goes_back(twin)
+  claim if ride == twin { result }
+  claim if result { can_stand_in(meeting, ride, twin) }
+
+  match meeting {
+    :led(mark, _) => are_level(ride, twin, mark, mark)
+    :overtook_on(mark) => are_level(ride, twin, mark - 1, mark + 1)
+    :overtook_during(leg) | :overtook_halfway(leg) => are_level(ride, twin, leg, leg + 1)
+    :overtook_at(km) => pass_post_alike(ride, twin, km)
+    :joined(span) => are_level(ride, twin, span.from - 1, span.to + 1)
+  }
+}
+
+// Either ride would do as well as the other, on either side of the meeting, read fairly.
+spec fn can_stand_in(meeting: Meeting, ride: [Int], twin: [Int]) -> Bool {
+  every other: List<Int> {
+    if never_goes_back(other) {
+      met_fairly(meeting, ride, other) == met_fairly(meeting, twin, other)
+        and met_fairly(meeting, other, ride) == met_fairly(meeting, other, twin)
+    }
+  }
+}
+
+// Whether the rides are level at all of the race's marks from `first` to `last`.
+fn are_level(ride: [Int], other: [Int], first: Int, last: Int) -> Bool {
+  every mark in max(first, 0)..min(last + 1, ride.size) { ride[mark] == other[mark] }
+}
+
+fn pass_post_alike(ride: [Int], twin: [Int], km: Int) -> Bool {
+  proved require ride.size == twin.size, never_goes_back(ride), never_goes_back(twin)
+  claim if ride == twin { result }
+  claim every other: List<Int>, mark: Int {
+    if result and other.size == ride.size and never_goes_back(other) {
+      overtook_at(ride, other, mark, km) == overtook_at(twin, other, mark, km)
+        and overtook_at(other, ride, mark, km) == overtook_at(other, twin, mark, km)
+    }
+  } by {
+    only_legs_at_the_post_matter(ride, twin, other, km, mark)
+    only_legs_at_the_post_matter(twin, ride, other, km, mark)
+  }
+
+  every leg in 0..ride.size - 1 {
+    are_level(ride, twin, leg, leg + 1) or not (touches(ride, leg, km) or touches(twin, leg, km))
+  }
+}
+
+fn touches(ride: [Int], leg: Int, km: Int) -> Bool { ride[leg] <= km <= ride[leg + 1] }
+
+// An overtaking at a post depends only on the legs that touch that post.
+proof fn only_legs_at_the_post_matter(ride: [Int], twin: [Int], other: [Int], km: Int, mark: Int) {
+  require ride.size == twin.size == other.size
+  require never_goes_back(ride), never_goes_back(other)
+  require every leg in 0..ride.size - 1 {
+    if ride[leg] <= km <= ride[leg + 1] {
+      ride[leg] == twin[leg] and ride[leg + 1] == twin[leg + 1]
+    }
+  }
+
+  claim if overtook_at(ride, other, mark, km) { overtook_at(twin, other, mark, km) }
+  claim if overtook_at(other, ride, mark, km) { overtook_at(other, twin, mark, km) }
+
+  // Whichever of the two overtakes, `ride` passes the post in that leg.
+  prove if overtook_at(ride, other, mark, km) or overtook_at(other, ride, mark, km) {
+    ride[mark] <= km <= ride[mark + 1]
+  }
 }

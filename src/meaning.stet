@@ -219,41 +219,6 @@ pub spec fn met_fairly(meeting: Meeting, ride: [Int], other: [Int]) -> Bool {
   }
 }
 
-// Either ride would do as well as the other, on either side of the meeting, read fairly.
-pub spec fn can_stand_in(meeting: Meeting, ride: [Int], twin: [Int]) -> Bool {
-  every other: List<Int> {
-    if never_goes_back(other) {
-      met_fairly(meeting, ride, other) == met_fairly(meeting, twin, other)
-        and met_fairly(meeting, other, ride) == met_fairly(meeting, other, twin)
-    }
-  }
-}
-
-// An overtaking at a post depends only on the legs that touch that post.
-pub proof fn only_legs_at_the_post_matter(
-  ride: [Int],
-  twin: [Int],
-  other: [Int],
-  km: Int,
-  mark: Int,
-) {
-  require ride.size == twin.size == other.size
-  require never_goes_back(ride), never_goes_back(other)
-  require every leg in 0..ride.size - 1 {
-    if ride[leg] <= km <= ride[leg + 1] {
-      ride[leg] == twin[leg] and ride[leg + 1] == twin[leg + 1]
-    }
-  }
-
-  claim if overtook_at(ride, other, mark, km) { overtook_at(twin, other, mark, km) }
-  claim if overtook_at(other, ride, mark, km) { overtook_at(other, twin, mark, km) }
-
-  // Whichever of the two overtakes, `ride` passes the post in that leg.
-  prove if overtook_at(ride, other, mark, km) or overtook_at(other, ride, mark, km) {
-    ride[mark] <= km <= ride[mark + 1]
-  }
-}
-
 // This reads a report strictly, which is how it has to hold of the answer.
 pub spec fn is_strictly_true(said: Report, rides: [Ride]) -> Bool {
   is_loosely_true(said, rides) and match said {

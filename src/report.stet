@@ -1,9 +1,8 @@
 // What a reporter can say, and which drawings agree with it, read loosely or fairly. meaning.stet
 // says how the readings differ, and what each is for.
 import ./meaning {
-  begins, can_stand_in, did_loosely, did_fairly, grows_into, is_drawing, is_fairly_true,
-  is_loosely_true, is_whole, met_loosely, met_fairly, never_goes_back, only_legs_at_the_post_matter,
-  overtook_at,
+  begins, did_loosely, did_fairly, grows_into, is_drawing, is_fairly_true, is_loosely_true,
+  is_whole, met_loosely, met_fairly, never_goes_back,
 }
 import ./race { Course, Ride, distance, speed_in }
 
@@ -166,46 +165,6 @@ pub fn Meeting.holds_fairly(self, course: Course, ride: [Int], other: [Int]) -> 
   (span.to == course.legs or speed_in(ride, span.to) != speed_in(other, span.to))
     and every leg in span.from..span.to { speed_in(ride, leg) > 0 }
 }
-
-// Whether two finished rides are the same wherever this meeting's `holds_fairly` could look.
-pub fn Meeting.sees_alike(self, ride: [Int], twin: [Int]) -> Bool {
-  proved require ride.size == twin.size, never_goes_back(ride), never_goes_back(twin)
-  claim if ride == twin { result }
-  claim if result { can_stand_in(self, ride, twin) }
-
-  match self {
-    :led(mark, _) => are_level(ride, twin, mark, mark)
-    :overtook_on(mark) => are_level(ride, twin, mark - 1, mark + 1)
-    :overtook_during(leg) | :overtook_halfway(leg) => are_level(ride, twin, leg, leg + 1)
-    :overtook_at(km) => pass_post_alike(ride, twin, km)
-    :joined(span) => are_level(ride, twin, span.from - 1, span.to + 1)
-  }
-}
-
-// Whether the rides are level at all of the race's marks from `first` to `last`.
-fn are_level(ride: [Int], other: [Int], first: Int, last: Int) -> Bool {
-  every mark in max(first, 0)..min(last + 1, ride.size) { ride[mark] == other[mark] }
-}
-
-fn pass_post_alike(ride: [Int], twin: [Int], km: Int) -> Bool {
-  proved require ride.size == twin.size, never_goes_back(ride), never_goes_back(twin)
-  claim if ride == twin { result }
-  claim every other: List<Int>, mark: Int {
-    if result and other.size == ride.size and never_goes_back(other) {
-      overtook_at(ride, other, mark, km) == overtook_at(twin, other, mark, km)
-        and overtook_at(other, ride, mark, km) == overtook_at(other, twin, mark, km)
-    }
-  } by {
-    only_legs_at_the_post_matter(ride, twin, other, km, mark)
-    only_legs_at_the_post_matter(twin, ride, other, km, mark)
-  }
-
-  every leg in 0..ride.size - 1 {
-    are_level(ride, twin, leg, leg + 1) or not (touches(ride, leg, km) or touches(twin, leg, km))
-  }
-}
-
-fn touches(ride: [Int], leg: Int, km: Int) -> Bool { ride[leg] <= km <= ride[leg + 1] }
 
 // Nobody goes backward, so a ride that has passed a post is done with it.
 fn may_yet_be_at(legs: Size, ride: [Int], km: Int) -> Bool {
