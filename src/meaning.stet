@@ -1,5 +1,16 @@
 // What the sheet's rules and the reports mean, for claims. None of this is run, and it shares no
 // code with the search that's proved against it.
+//
+// A report can be read in three ways, and a function's name says which. Here's what each makes of
+// "Lena waited from minute 20 to minute 30" and "Lena sped up at minute 30".
+//
+//   Reading | The wait        | Setting off        | What it's for
+//   loose   | may be longer   | is speeding up     | showing that only one race fits
+//   fair    | is just as said | is speeding up     | reasons, which blame a drawing on its reports
+//   strict  | is just as said | isn't speeding up  | what the reporter may say of the answer
+//
+// Strict implies fair, and fair implies loose, as `each_reading_implies_the_looser` proves. The
+// answer fits strictly, and no other race fits even loosely, so all three give the same answer.
 import ./race { Course, Ride }
 import ./report { Deed, Meeting, Report }
 
@@ -117,7 +128,7 @@ pub proof fn some_speed_comes_next(course: Course, reports: [Report], drawn: [Ri
   }
 }
 
-// This reads a report loosely, which suits showing that no other race fits.
+// The loose reading, which is as generous as the words allow.
 pub spec fn is_loosely_true(said: Report, rides: [Ride]) -> Bool {
   match said {
     :solo(rider, deed) => rider < rides.size and did_loosely(deed, rides[rider])
@@ -182,7 +193,7 @@ pub spec fn overtook_at(ride: [Int], other: [Int], mark: Int, km: Int) -> Bool {
         == (km - other[mark]) * (ride[mark + 1] - ride[mark]))
 }
 
-// This reads a report fairly, as a pupil may be held to it, which suits blaming a drawing.
+// The fair reading, which a pupil may be held to.
 pub spec fn is_fairly_true(said: Report, rides: [Ride]) -> Bool {
   is_loosely_true(said, rides) and match said {
     :solo(rider, deed) => did_fairly(deed, rides[rider])
@@ -219,7 +230,7 @@ pub spec fn met_fairly(meeting: Meeting, ride: [Int], other: [Int]) -> Bool {
   }
 }
 
-// This reads a report strictly, which is how it has to hold of the answer.
+// The strict reading, which the reporter is held to.
 pub spec fn is_strictly_true(said: Report, rides: [Ride]) -> Bool {
   is_loosely_true(said, rides) and match said {
     :solo(rider, deed) => did_strictly(deed, rides[rider])
@@ -252,6 +263,13 @@ pub spec fn met_strictly(meeting: Meeting, ride: [Int], other: [Int]) -> Bool {
     :joined(span) => (span.to == ride.size - 1 or ride[span.to + 1] != other[span.to + 1])
       and every leg in span.from..span.to { ride[leg] < ride[leg + 1] }
   }
+}
+
+pub proof fn each_reading_implies_the_looser(said: Report, rides: [Ride]) {
+  require every ride in rides { never_goes_back(ride) }
+
+  claim if is_strictly_true(said, rides) { is_fairly_true(said, rides) }
+  claim if is_fairly_true(said, rides) { is_loosely_true(said, rides) }
 }
 
 // Nobody is said to overtake a rider whom they never got ahead of, however close they came.

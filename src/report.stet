@@ -1,8 +1,8 @@
 // What a reporter can say, and which drawings agree with it, read loosely or fairly. meaning.stet
 // says how the readings differ, and what each is for.
 import ./meaning {
-  begins, did_loosely, did_fairly, grows_into, is_drawing, is_fairly_true, is_loosely_true,
-  is_whole, met_loosely, met_fairly, never_goes_back,
+  begins, did_fairly, did_loosely, grows_into, is_drawing, is_fairly_true, is_loosely_true,
+  is_whole, met_fairly, met_loosely, never_goes_back,
 }
 import ./race { Course, Ride, distance, speed_in }
 
