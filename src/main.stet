@@ -5,13 +5,12 @@
 // prints a verdict on a pupil's drawing of that puzzle instead.
 import cli
 import io
-import random
 import system
 import ./attempt { Unreadable, read_attempt }
-import ./commentary { Commentary, commentate }
+import ./edition { Edition }
 import ./grid { Grid }
 import ./key { draw_key }
-import ./maker { Level, Made }
+import ./maker { Level }
 import ./sheet { draw_sheet }
 import ./steps_page { draw_steps }
 import ./timing { Timing }
@@ -50,24 +49,6 @@ claim before io.save(_, _, _) { maker.make returned _ }
 claim before io.write_stdout(_) { maker.make returned _ }
 claim never uses files except [io.make_folders, io.save]
 
-fn puzzle_for(level: Level, seed: u64, timing: Timing) -> (Made, Commentary) {
-  var rng = random.new(seed)
-  made = maker.make(edit rng, level)
-  told = commentate(edit rng, made.puzzle, timing)
-  (made, told)
-}
-
-fn name_of(level: Level, seed: u64, timing: Timing) -> Text {
-  suffix = if timing == :every_10 { "" } else { ", every {timing.leg_minutes} minutes" }
-  "Puzzle {seed} ({level.name}{suffix})"
-}
-
-// Returns how a puzzle's file names begin. One timing's pages don't replace another's.
-fn stem_of(level: Level, seed: u64, timing: Timing) -> Text {
-  suffix = if timing == :every_10 { "" } else { "-every-{timing.leg_minutes}" }
-  "race-{level.name}-{seed}{suffix}"
-}
-
 // The folder or a page couldn't be saved, because access was denied.
 type SaveDenied { cause: io.Error }
 
@@ -82,23 +63,23 @@ fn save_pages(folder: Path, pages: [(Text, Text)]) {
   }
 }
 
-fn hand_out(level: Level, seed: u64, timing: Timing, folder: Path, has_steps: Bool) {
-  (made, told) = puzzle_for(level, seed, timing)
+fn hand_out(edition: Edition, folder: Path, has_steps: Bool) {
+  (made, told) = edition.make()
   grid = Grid.for_race(made.puzzle.course, made.puzzle.answer)
-  name = name_of(level, seed, timing)
+  name = edition.name()
 
-  stem = stem_of(level, seed, timing)
   var pages: List<(Text, Text)> = [
-    ("{stem}-sheet.svg", draw_sheet(grid, told, name)),
-    ("{stem}-key.svg", draw_key(grid, made, told, name)),
+    (edition.file_name("sheet"), draw_sheet(grid, told, name)),
+    (edition.file_name("key"), draw_key(grid, made, told, name)),
   ]
   var text = "{name}\n\n{told.page(grid.course)}"
-  var saved = "{stem}-sheet.svg and {stem}-key.svg"
+  var saved = "{edition.file_name("sheet")} and {edition.file_name("key")}"
   if has_steps {
     steps = tell_steps(told, work_out(made.puzzle))
-    pages.push(("{stem}-steps.svg", draw_steps(grid.course, steps, told, name)))
+    pages.push((edition.file_name("steps"), draw_steps(grid.course, steps, told, name)))
     text.add("\n{working_text(steps)}")
-    saved = "{stem}-sheet.svg, {stem}-key.svg and {stem}-steps.svg"
+    saved =
+      "{edition.file_name("sheet")}, {edition.file_name("key")} and {edition.file_name("steps")}"
   }
 
   save_pages(folder, pages)
@@ -106,10 +87,10 @@ fn hand_out(level: Level, seed: u64, timing: Timing, folder: Path, has_steps: Bo
   io.print_error("Saved {saved}")
 }
 
-fn check(level: Level, seed: u64, timing: Timing, typed: Str) {
-  (made, told) = puzzle_for(level, seed, timing)
+fn check(edition: Edition, typed: Str) {
+  (made, told) = edition.make()
   verdict = judge(made.puzzle, read_attempt(typed, made.puzzle.course, told))
-  io.write_stdout("{name_of(level, seed, timing)}\n\n{verdict_text(told, verdict)}")
+  io.write_stdout("{edition.name()}\n\n{verdict_text(told, verdict)}")
 }
 
 fn run(options: Options) {
@@ -117,9 +98,10 @@ fn run(options: Options) {
   claim if options.check is not none { io.save never called and io.make_folders never called }
 
   seed = options.seed else u64(Random.below(random_seeds))
-  if options.check is some(typed) { return check(options.level, seed, options.timing, typed) }
+  edition = Edition { level: options.level, seed, timing: options.timing }
+  if options.check is some(typed) { return check(edition, typed) }
   folder: Path = if options.out is some(out) { out.path() } else { "." }
-  hand_out(options.level, seed, options.timing, folder, options.steps)
+  hand_out(edition, folder, options.steps)
 }
 
 fn main() -> u8 {

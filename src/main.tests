@@ -11,7 +11,7 @@ pub fn with_tool(files: [(Str, [u8])] = [], scene: fn()) {
 pub fn saved(path: Str) -> Text { read_file(path) else panic("{path} wasn't saved") }
 
 // How a puzzle is asked for, what it's called, and how its file names begin. This checks
-// main's own naming, so it shares no code with it.
+// edition.stet's naming, so it shares no code with it.
 pub data Naming { options: Text, name: Text, stem: Text }
 
 pub fn naming(level: Level, seed: u64, minutes: Int) -> Naming {

@@ -1,7 +1,7 @@
 // --every changes the times and the puzzle's name, and nothing else.
 import random
 import server/scenarios { run_command }
-import ../commentary { commentate }
+import ../edition { Edition }
 import ../main { checked_handout, naming, saved, with_tool }
 import ../maker { Level }
 import ../model
@@ -78,9 +78,7 @@ test "a drawing gets the same verdict, with the same reports, whatever --every i
   level: Level,
   seed: u64,
 ) with scenarios {
-  var making = random.new(seed)
-  made = maker.make(edit making, level)
-  told = commentate(edit making, made.puzzle, :every_10)
+  (made, told) = Edition { level, seed, timing: :every_10 }.make()
   var rng = random.new(seed)
   var drawn = model.scribble(edit rng, made.puzzle.course, made.puzzle.answer)
   if rng.below(4) == 0 and drawn[0].size > 1 { drawn[0][1] = 7 }  // No speed is this high.
