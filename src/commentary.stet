@@ -89,10 +89,13 @@ fn tell_meeting(meeting: Meeting, name: Str, other: Str, is_plain: Bool, timing:
   }
 }
 
-pub fn Commentary.riders(self) -> Text {
-  last = @names.size - 1
-  "{@names[..last].join(", ")} and {@names[last]}"
+// Lists two or more things as a sentence does, as in "Jun, Mo and Nia".
+pub fn joined_with_and(things: [Text]) -> Text {
+  last = things.size - 1
+  "{things[..last].join(", ")} and {things[last]}"
 }
+
+pub fn Commentary.riders(self) -> Text { joined_with_and(@names) }
 
 pub fn Commentary.task(self, course: Course) -> Text {
   "{@riders()} raced to see who could get furthest in {@timing.minute_of(course.legs)} minutes. Draw each rider's line."

@@ -7,16 +7,13 @@ import cli
 import io
 import system
 import ./attempt { Unreadable, read_attempt }
+import ./commentary { joined_with_and }
 import ./edition { Edition }
-import ./grid { Grid }
-import ./key { draw_key }
+import ./handout { Page, handout_for }
 import ./maker { Level }
-import ./sheet { draw_sheet }
-import ./steps_page { draw_steps }
 import ./timing { Timing }
-import ./tutor { tell_steps, verdict_text, working_text }
+import ./tutor { verdict_text }
 import ./verdict { judge }
-import ./working { work_out }
 
 // Makes a puzzle in which a race reporter's words determine each cyclist's graph.
 data Options {
@@ -49,14 +46,15 @@ claim before io.save(_, _, _) { maker.make returned _ }
 claim before io.write_stdout(_) { maker.make returned _ }
 claim never uses files except [io.make_folders, io.save]
 
-// The folder or a page couldn't be saved, because access was denied.
+// The folder or a page couldn't be saved, because access was denied. The limits in package.stet
+// deny a link that leads out of the current folder, even if the teacher may write there. That fails
+// just as a lack of permission does, so every denied save gets the advice about links.
 type SaveDenied { cause: io.Error }
 
-// Each page is a file's name and its picture.
-fn save_pages(folder: Path, pages: [(Text, Text)]) {
+fn save_pages(folder: Path, pages: [Page]) {
   {
     io.make_folders(folder)
-    for (file, picture) in pages { io.save("{folder}/{file}", picture) }
+    for page in pages { io.save("{folder}/{page.file}", page.picture) }
   } catch e {
     if e.reason is :denied { fail SaveDenied { cause: e } }
     fail e
@@ -64,27 +62,11 @@ fn save_pages(folder: Path, pages: [(Text, Text)]) {
 }
 
 fn hand_out(edition: Edition, folder: Path, has_steps: Bool) {
-  (made, told) = edition.make()
-  grid = Grid.for_race(made.puzzle.course, made.puzzle.answer)
-  name = edition.name()
-
-  var pages: List<(Text, Text)> = [
-    (edition.file_name("sheet"), draw_sheet(grid, told, name)),
-    (edition.file_name("key"), draw_key(grid, made, told, name)),
-  ]
-  var text = "{name}\n\n{told.page(grid.course)}"
-  var saved = "{edition.file_name("sheet")} and {edition.file_name("key")}"
-  if has_steps {
-    steps = tell_steps(told, work_out(made.puzzle))
-    pages.push((edition.file_name("steps"), draw_steps(grid.course, steps, told, name)))
-    text.add("\n{working_text(steps)}")
-    saved =
-      "{edition.file_name("sheet")}, {edition.file_name("key")} and {edition.file_name("steps")}"
-  }
-
+  sections = handout_for(edition, has_steps)
+  pages = sections.flat_map(section => section.pages)
   save_pages(folder, pages)
-  io.write_stdout(text)
-  io.print_error("Saved {saved}")
+  io.write_stdout(sections.map(section => section.text).join("\n"))
+  io.print_error("Saved {joined_with_and(pages.map(page => page.file))}")
 }
 
 fn check(edition: Edition, typed: Str) {
