@@ -6,11 +6,13 @@ import ./meaning { bends_at, did_strictly, is_strictly_true, met_strictly, never
 import ./race { Ride, speed_in }
 import ./report { Deed, Meeting, Report, Span, crosses, crosses_at, passes_on }
 
-// A place on the graph. Its time is in tenths of a leg, so it doesn't depend on a leg's minutes.
-pub data Point { tenths: F64, km: F64 }
+// A place on the graph. Its time is a mark, and a share of the leg after that, from 0 up to 1.
+pub data Point { mark: Int, share: F64, km: F64 }
 
-// Returns the place that's this many legs from the start.
-pub fn Point.at(legs: F64, km: Int) -> Point { Point { tenths: 10.0 * legs, km: F64(km) } }
+pub fn Point.at(mark: Int, km: Int) -> Point { Point { mark, share: 0.0, km: F64(km) } }
+
+// Returns how many legs it is from the start.
+pub fn Point.time(self) -> F64 { F64(@mark) + @share }
 
 // A report and the part of the graph that it describes. That's one point for a moment, the two
 // riders' points for a gap, and a point at each mark for something that lasted.
@@ -37,7 +39,7 @@ pub fn facts_of(race: [Ride]) -> List<Fact> {
   facts
 }
 
-fn point_on(ride: [Int], mark: Int) -> Point { Point.at(F64(mark), ride[mark]) }
+fn point_on(ride: [Int], mark: Int) -> Point { Point.at(mark, ride[mark]) }
 
 fn points_along(ride: [Int], span: Span) -> List<Point> {
   List.filled_by(span.to - span.from + 1, index => point_on(ride, span.from + index))
@@ -126,10 +128,7 @@ fn overtakings(ride: [Int], other: [Int]) -> List<(Meeting, List<Point>)> {
     behind = other[leg] - ride[leg]
     ahead = ride[leg + 1] - other[leg + 1]
     share = F64(behind) / F64(behind + ahead)
-    crossing = Point {
-      tenths: 10.0 * F64(leg) + 10.0 * share,
-      km: F64(ride[leg]) + share * F64(speed_in(ride, leg)),
-    }
+    crossing = Point { mark: leg, share, km: F64(ride[leg]) + share * F64(speed_in(ride, leg)) }
 
     // A time or a post is only named if it's exact, and is on a line of the grid.
     found.push(

@@ -5,7 +5,7 @@ fn reports_on(race: [Ride], topic: report.Topic) -> List<Report> {
 }
 
 fn tick_of(point: Point) -> Int {
-  (point.tenths * 6.0).round().to_int() else panic("it's finite")
+  (point.time() * F64(model.ticks_per_leg)).round().to_int() else panic("it's finite")
 }
 
 fn is_on(ride: [Int], point: Point) -> Bool {

@@ -26,16 +26,21 @@ pub fn Grid.for_race(course: Course, rides: [Ride]) -> Grid {
 }
 
 pub fn Grid.spot(self, point: Point) -> Spot {
+  // The tens cancel, but they decide how the last bit of x is rounded, and that breaks ties between
+  // places for a pin. Without them, a few keys, such as medium 29's, would be saved differently.
+  tenths = 10.0 * F64(point.mark) + 10.0 * point.share
   Spot {
-    x: left + width_with_fan * point.tenths / (10.0 * F64(@course.legs + 1)),
+    x: left + width_with_fan * tenths / (10.0 * F64(@course.legs + 1)),
     y: bottom - (bottom - top) * point.km / F64(@top_km),
   }
 }
 
-pub fn Grid.at(self, mark: Int, km: Int) -> Spot { @spot(Point.at(F64(mark), km)) }
+pub fn Grid.at(self, mark: Int, km: Int) -> Spot { @spot(Point.at(mark, km)) }
 
 // Returns the spot that's this many half legs from the start.
-fn Grid.at_halves(self, halves: Int, km: Int) -> Spot { @spot(Point.at(F64(halves) / 2.0, km)) }
+fn Grid.at_halves(self, halves: Int, km: Int) -> Spot {
+  @spot(Point { mark: halves / 2, share: F64(halves % 2) / 2.0, km: F64(km) })
+}
 
 pub fn Grid.along(self, ride: [Int]) -> List<Spot> {
   List.filled_by(ride.size, mark => @at(mark, ride[mark]))

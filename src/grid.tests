@@ -12,6 +12,11 @@ test "time runs to the right, and distance runs up" {
   expect grid.at(4, 10) == Spot { x: 556.0, y: 250.0 }
 }
 
+test "a time between marks is placed to the last bit, on which a pin's place may depend" {
+  grid = Grid { course: Course { ..course, legs: 5 }, top_km: 10 }
+  expect grid.spot(Point { mark: 1, share: 2.0 / 3.0, km: 0.0 }).x == 247.88888888888886
+}
+
 test "each slope in the fan is one leg wide, and as high as its speed" {
   (timing, minutes) = each((Timing.every_10, 10), (Timing.every_15, 15), (Timing.every_20, 20))
   fan = Grid { course, top_km: 10 }.draw_fan(timing).into_text()

@@ -68,7 +68,7 @@ pub fn make(edit rng: Rng, level: Level) -> Made {
 
   shortest = drafts.min_by(draft => draft.size) else panic("there's at least one draft")
   facts =
-    shortest.sorted_by(fact => (fact.points[0].tenths, fact.points[fact.points.size - 1].tenths))
+    shortest.sorted_by(fact => (fact.points[0].time(), fact.points[fact.points.size - 1].time()))
   puzzle = Puzzle.of(course, facts.map(fact => fact.report))
     else panic("a puzzle that a pupil can solve has one answer")
   if pencil_in(course, puzzle.reports, level.foresight) != puzzle.answer {
@@ -124,7 +124,7 @@ fn repeats(fact: Fact, earlier: Fact) -> Bool {
   topic = fact.report.topic()
   topic == earlier.report.topic() and match topic {
     :distance => false  // These are all kept, so that any race can be given away.
-    :gap => fact.points[0].tenths == earlier.points[0].tenths
+    :gap => fact.points[0].time() == earlier.points[0].time()
     :pace | :wait | :overtaking | :company => fact.points == earlier.points
   }
 }

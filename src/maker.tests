@@ -10,9 +10,10 @@ test "a puzzle's reports are true, in order, enough for a pupil, and all needed"
   expect puzzle.reports.all(
     said => model.is_loosely_true(said, puzzle.answer) and model.is_fairly_true(said, puzzle.answer)
   )
-  expect facts
-    .map(fact => fact.points[0].tenths.round().to_int() else panic("it's finite"))
-    .is_sorted()
+  expect every later in 1..facts.size {
+    facts[later - 1].points[0].time() <= facts[later].points[0].time()
+  }
+
   expect pencil_in(puzzle.course, puzzle.reports, level.foresight) == puzzle.answer
   for index in 0..puzzle.reports.size {
     fewer = puzzle.reports[..index] + puzzle.reports[index + 1..]

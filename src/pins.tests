@@ -37,8 +37,8 @@ test "each pin marks its report's place, and no head covers another" {
 test "a pin is drawn from its moment to its report's number" {
   grid = Grid { course: Course { riders: 1, legs: 4, speeds: [0, 2, 5] }, top_km: 10 }
   facts = [
-    Fact { report: :solo(0, :reached(2, 5)), points: [Point { tenths: 20.0, km: 5.0 }] },
-    Fact { report: :solo(0, :reached(4, 7)), points: [Point { tenths: 40.0, km: 7.0 }] },
+    Fact { report: :solo(0, :reached(2, 5)), points: [Point.at(2, 5)] },
+    Fact { report: :solo(0, :reached(4, 7)), points: [Point.at(4, 7)] },
   ]
   drawn = draw_pins(grid, [[0, 5, 5, 5, 7]], facts).over.into_text()
   [_, first, second] = drawn.split_text("<line class='needle' ").list() else panic("two needles")
