@@ -3,7 +3,7 @@ import random { Rng }
 import ./meaning { is_race, keeps_rules }
 import ./race { Course, Race, Ride, Speed, distance, speed_in, winner }
 
-// The fastest speed in a race is from 18 to 36 km/h.
+// The fastest speed in a race is from 3 to 6 km in a leg, however long a leg lasts.
 const min_top_speed = 3
 const max_speed = 6
 

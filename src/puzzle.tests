@@ -7,7 +7,8 @@ import ./report { Span }
 
 const small = Course { riders: 2, legs: 3, speeds: [0, 2, 5] }
 
-// Ana leads by 3 km, Ben waits, and Ana slows down.
+// Rider 0 leads by 3 km at mark 1, and then keeps one speed. Rider 1 waits for a leg, and ends 2 km
+// behind.
 const opening: List<Report> = [
   :pair(0, 1, :led(1, 3)),
   :solo(1, :waited(Span { from: 1, to: 2 })),
