@@ -2,7 +2,7 @@
 // the report begins or ends. So bands that meet end to end pinch in, and ones that overlap nest.
 import markup
 import math { pi }
-import ./grid { Spot, polygon, polyline }
+import ./drawing { Spot, polygon, polyline }
 
 pub data Band { rim: List<Spot>, caps: List<List<Spot>> }
 

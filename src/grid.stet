@@ -1,12 +1,10 @@
 // The distance-and-time grid. It's in the same place on the sheet and the key, so that a teacher
 // can lay one over the other.
 import markup
+import ./drawing { Spot, label, line }
 import ./facts { Point }
 import ./race { Course, Ride, distance }
 import ./timing { Timing }
-
-// A place on the page, in pixels from its top left corner.
-pub data Spot { x: F64, y: F64 }
 
 pub data Grid { course: Course, top_km: Int } where top_km > 0
 
@@ -51,34 +49,6 @@ pub fn Grid.right(self) -> F64 { @at(@course.legs, 0).x }
 // Whether a circle around this spot is inside the grid.
 pub fn Grid.holds(self, spot: Spot, radius: F64) -> Bool {
   left + radius <= spot.x <= @right() - radius and top + radius <= spot.y <= bottom - radius
-}
-
-pub fn Spot.moved(self, right: F64, down: F64) -> Spot { Spot { x: @x + right, y: @y + down } }
-
-// The angle is clockwise from the right, in radians.
-pub fn Spot.stepped(self, angle: F64, length: F64) -> Spot {
-  @moved(length * angle.cos(), length * angle.sin())
-}
-
-// Rounds a coordinate, to keep the file short.
-pub fn px(value: F64) -> F64 { (value * 100.0).round() / 100.0 }
-
-pub fn line(class: Str, from: Spot, to: Spot) -> Html {
-  "<line class='{class}' x1='{px(from.x)}' y1='{px(from.y)}' x2='{px(to.x)}' y2='{px(to.y)}'/>\n"
-}
-
-fn listed(spots: [Spot]) -> Text { spots.map(spot => "{px(spot.x)},{px(spot.y)}").join(" ") }
-
-pub fn polyline(class: Str, spots: [Spot]) -> Html {
-  "<polyline class='{class}' points='{listed(spots)}'/>\n"
-}
-
-pub fn polygon(class: Str, spots: [Spot]) -> Html {
-  "<polygon class='{class}' points='{listed(spots)}'/>\n"
-}
-
-pub fn label(class: Str, at: Spot, words: Str) -> Html {
-  "<text class='{class}' x='{px(at.x)}' y='{px(at.y)}'>{words}</text>\n"
 }
 
 pub fn Grid.draw(self, timing: Timing) -> Html {

@@ -1,7 +1,8 @@
 // The teacher's key: every rider's line, a pin for each report, and a table of their distances.
 import markup
 import ./commentary { Commentary }
-import ./grid { Grid, Spot, label, line, polyline }
+import ./drawing { Spot, label, line, polyline }
+import ./grid { Grid }
 import ./maker { Made }
 import ./pins { draw_pins }
 import ./race { Ride, distance, winner }

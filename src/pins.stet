@@ -2,8 +2,9 @@
 import markup
 import math { tau }
 import ./bands { Band, bands_along, draw_bands }
+import ./drawing { Spot, apart, apart_from_segment, line, part_way, polyline, px }
 import ./facts { Fact }
-import ./grid { Grid, Spot, line, polyline, px }
+import ./grid { Grid }
 import ./race { Ride }
 import ./sheet { badge }
 
@@ -171,16 +172,4 @@ fn crowding(head: Spot, tip: Spot, others: [Pin], lines: [List<Spot>], caps: [Sp
 
 fn shortfall(room: F64, wanted: F64) -> F64 {
   if room < wanted { wanted - room } else { 0.0 }
-}
-
-fn part_way(from: Spot, to: Spot, share: F64) -> Spot {
-  from.moved(share * (to.x - from.x), share * (to.y - from.y))
-}
-
-fn apart(a: Spot, b: Spot) -> F64 { ((a.x - b.x).powi(2) + (a.y - b.y).powi(2)).sqrt() }
-
-fn apart_from_segment(spot: Spot, from: Spot, to: Spot) -> F64 {
-  if from == to { return apart(spot, from) }
-  along = (spot.x - from.x) * (to.x - from.x) + (spot.y - from.y) * (to.y - from.y)
-  apart(spot, part_way(from, to, (along / apart(from, to).powi(2)).clamp(0.0, 1.0)))
 }

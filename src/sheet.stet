@@ -1,7 +1,8 @@
 // The pupil's sheet, and the parts of the page that the key and the working share with it.
 import markup
 import ./commentary { Commentary }
-import ./grid { Grid, Spot, label, px }
+import ./drawing { Spot, label, px }
+import ./grid { Grid }
 
 const style: Html = embed "style.html"
 

@@ -1,7 +1,7 @@
 // The page of steps: the speeds, then the working, then the reports that it cites.
 import markup
 import ./commentary { Commentary }
-import ./grid { Spot, label }
+import ./drawing { Spot, label }
 import ./race { Course }
 import ./sheet { body_bottom, body_top, margin, page, panel }
 import ./tutor { ToldStep }
