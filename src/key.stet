@@ -2,11 +2,11 @@
 import markup
 import ./commentary { Commentary }
 import ./drawing { Spot, label, line, polyline }
+import ./frame { margin, page, panel_text_left, subtitle, top_panel }
 import ./grid { Grid }
 import ./maker { Made }
 import ./pins { draw_pins }
 import ./race { Ride, distance, winner }
-import ./sheet { margin, page, top_panel }
 
 const name_height = 16.0
 
@@ -14,11 +14,7 @@ pub fn draw_key(grid: Grid, made: Made, told: Commentary, name: Str) -> Text {
   rides = made.puzzle.answer
   first = winner(rides) else panic("an invented race has a winner")
   result = "{told.names[first]} won, covering {distance(rides[first])} km in {told.timing.minute_of(grid.course.legs)} minutes."
-  var parts: List<Html> = [
-    top_panel(),
-    label("", Spot { x: margin, y: 94.0 }, result),
-    grid.draw(told.timing),
-  ]
+  var parts: List<Html> = [top_panel(), subtitle(result), grid.draw(told.timing)]
   parts.push(
     table_row(
       0,
@@ -50,7 +46,7 @@ pub fn draw_key(grid: Grid, made: Made, told: Commentary, name: Str) -> Text {
 fn row_y(row: Int) -> F64 { 132.0 + 22.0 * F64(row) }
 
 fn table_row(row: Int, heading: Str, cells: [Text]) -> Html {
-  var parts: List<Html> = [label("name bold", Spot { x: margin + 14.0, y: row_y(row) }, heading)]
+  var parts: List<Html> = [label("name bold", Spot { x: panel_text_left, y: row_y(row) }, heading)]
   for column, cell in cells {
     at = Spot { x: margin + 200.0 + 76.0 * F64(column), y: row_y(row) }
     parts.push(label(if row == 0 { "end bold" } else { "end" }, at, cell))

@@ -4,21 +4,20 @@ import math { tau }
 import ./bands { Band, bands_along, draw_bands }
 import ./drawing { Spot, apart, apart_from_segment, line, part_way, polyline, px }
 import ./facts { Fact }
+import ./frame { badge, badge_radius }
 import ./grid { Grid }
 import ./race { Ride }
-import ./sheet { badge }
 
 // A dot on a moment, a band along something that lasted, or a bracket across a gap.
 type Shape = dot | band | bracket
 
-// A pin's needle runs from its numbered head to its tip, which is on the outline. For a band,
-// that's the stretch of line down its middle.
+// A pin's needle runs from its head, a numbered badge, to its tip, which is on the outline. For a
+// band, that's the stretch of line down its middle.
 data Pin { shape: Shape, outline: List<Spot>, tip: Spot, head: Spot }
 
 // The bands go under the riders' lines, and the rest goes over them.
 pub data Layers { under: Html, over: Html }
 
-const head_radius = 9.0
 const dot_radius = 4.5
 const needle_lengths = [24.0, 34.0, 46.0, 60.0, 78.0]
 const needle_directions = 24
@@ -137,7 +136,7 @@ fn places_around(grid: Grid, tip: Spot) -> List<Spot> {
     }
   }
 
-  places.filter(place => grid.holds(place, head_radius))
+  places.filter(place => grid.holds(place, badge_radius))
 }
 
 // Scores a place for a head, where lower is better. Running through a dot is worst, then covering
@@ -145,9 +144,9 @@ fn places_around(grid: Grid, tip: Spot) -> List<Spot> {
 fn crowding(head: Spot, tip: Spot, others: [Pin], lines: [List<Spot>], caps: [Spot]) -> F64 {
   var score = apart(head, tip)
   for other in others {
-    score += 100.0 * shortfall(apart(head, other.head), 2.0 * head_radius + 4.0)
-    score += 20.0 * shortfall(apart_from_segment(head, other.tip, other.head), head_radius + 5.0)
-    score += 20.0 * shortfall(apart_from_segment(other.head, tip, head), head_radius + 5.0)
+    score += 100.0 * shortfall(apart(head, other.head), 2.0 * badge_radius + 4.0)
+    score += 20.0 * shortfall(apart_from_segment(head, other.tip, other.head), badge_radius + 5.0)
+    score += 20.0 * shortfall(apart_from_segment(other.head, tip, head), badge_radius + 5.0)
     score += 5.0 * shortfall(apart_from_segment(other.tip, tip, head), 6.0)
     if other.shape == :dot {
       score += 1000.0 * shortfall(apart_from_segment(other.tip, tip, head), dot_radius + 2.0)
@@ -155,14 +154,14 @@ fn crowding(head: Spot, tip: Spot, others: [Pin], lines: [List<Spot>], caps: [Sp
   }
 
   for spot in caps {
-    score += 100.0 * shortfall(apart(head, spot), head_radius + 4.0)
+    score += 100.0 * shortfall(apart(head, spot), badge_radius + 4.0)
   }
 
   for spots in lines {
     for index in 1..spots.size {
       from = spots[index - 1]
       to = spots[index]
-      score += 6.0 * shortfall(apart_from_segment(head, from, to), head_radius + 9.0)
+      score += 6.0 * shortfall(apart_from_segment(head, from, to), badge_radius + 9.0)
       score += 3.0 * shortfall(apart_from_segment(part_way(tip, head, 0.5), from, to), 8.0)
     }
   }

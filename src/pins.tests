@@ -29,8 +29,8 @@ test "each pin marks its report's place, and no head covers another" {
       }
     }
 
-    expect grid.holds(pin.head, head_radius)
-    expect pins[..index].all(other => apart(pin.head, other.head) >= 2.0 * head_radius)
+    expect grid.holds(pin.head, badge_radius)
+    expect pins[..index].all(other => apart(pin.head, other.head) >= 2.0 * badge_radius)
   }
 }
 
@@ -57,7 +57,7 @@ fn has_lasted(fact: Fact) -> Bool { fact.points.size > 1 and fact.report.topic()
 fn pinned_key(course: Course, rides: [Ride], facts: [Fact]) -> Picture {
   layers = draw_pins(Grid.for_race(course, rides), rides, facts)
   told = Commentary { names: [], lines: ["A report."], timing: :every_10 }
-  svg.open(sheet.page("Key", "Puzzle", Html.join([layers.under, layers.over]), told))
+  svg.open(frame.page("Key", "Puzzle", Html.join([layers.under, layers.over]), told))
 }
 
 // A puzzle reports only a few of its race's moments, so its key is seldom as crowded as this.

@@ -2,8 +2,8 @@
 import markup
 import ./commentary { Commentary }
 import ./drawing { Spot, label }
+import ./frame { body_bottom, body_top, page, panel, panel_text_left, subtitle }
 import ./race { Course }
-import ./sheet { body_bottom, body_top, margin, page, panel }
 import ./tutor { ToldStep }
 
 const line_height = 16.0
@@ -17,7 +17,7 @@ pub fn draw_steps(course: Course, steps: [ToldStep], told: Commentary, name: Str
   spare = body_bottom - body_top - line_height * F64(line_count)
   padding = (spare / F64(steps.size)).clamp(4.0, 28.0)
 
-  var parts: List<Html> = [label("", Spot { x: margin, y: 94.0 }, told.speeds_rule(course))]
+  var parts: List<Html> = [subtitle(told.speeds_rule(course))]
   var top = body_top
   for index, step in steps {
     lines = reason_lines(step)
@@ -25,7 +25,7 @@ pub fn draw_steps(course: Course, steps: [ToldStep], told: Commentary, name: Str
     if index % 2 == 0 { parts.push(panel(top, height)) }
 
     // A step is in its rider's colour from the key.
-    start = Spot { x: margin + 14.0, y: top + padding / 2.0 + 12.5 }
+    start = Spot { x: panel_text_left, y: top + padding / 2.0 + 12.5 }
     parts.push("<g class='rider{step.rider}'>\n{label("name bold", start, step.leg)}</g>\n")
     for row, words in lines {
       parts.push(label("rule", start.moved(0.0, line_height * F64(1 + row)), words))
