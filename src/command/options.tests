@@ -22,6 +22,13 @@ test "the seed and the folder have short options" with scenarios {
   })
 }
 
+test "if an option is given twice, the last one counts" with scenarios {
+  with_tool(() => {
+    expect run_command("--seed 1 --level easy --seed 7 --check 'Lena 0 9' --check ''")
+      == run_command("--level easy --seed 7 --check ''")
+  })
+}
+
 test "a wrong option exits with 2" with scenarios {
   with_tool(() => {
     expect run_command(each("--level fiendish", "--seed=-1", "--seed 1.5", "extra")).exit_code == 2

@@ -33,6 +33,9 @@ test "only --steps saves a page of steps, which it names and replaces" with scen
     expect read_file("class/race-easy-7-steps.svg") is none
 
     write_file("class/race-easy-7-steps.svg", "scribbles")
+    expect run_command("--level easy --seed 7 --out class").exit_code == 0
+    expect saved("class/race-easy-7-steps.svg") == "scribbles"
+
     worked = run_command("--level easy --seed 7 --out class --steps")
     expect worked.stderr
       == "Saved race-easy-7-sheet.svg, race-easy-7-key.svg and race-easy-7-steps.svg\n"
